@@ -1,0 +1,3 @@
+# Votes Carried by Floods
+
+Wildlife sensors agree on a radio channel by running Paxos inside merged radio floods.
