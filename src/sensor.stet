@@ -1,0 +1,163 @@
+// The Paxos rules that each sensor follows. They're safe in any order and at any time, so when to
+// transmit and when to propose are left to the caller.
+import ./packet { Ballot, Change, Channel, Packet, no_ballot }
+import ./voters { SensorId, Voters }
+
+pub type Sensor {
+  pub readonly id: SensorId,
+  pub readonly members: Size,
+
+  // These are in flash, and survive a reset. The votes are for the first undecided change.
+  pub readonly promised: Ballot = no_ballot,
+  pub readonly accepted_in: Ballot = no_ballot,
+  pub readonly accepted_channel: Channel = 0,
+  pub readonly decisions: List<Packet> = [],  // The certificate for each decided change.
+
+  // The best packet so far, with all the bits that were heard for it. A reset loses it.
+  pub readonly held: Packet,
+}
+  // Each decision rests on acceptance bits from more than half of the full membership.
+  claim every change, decision in @decisions {
+    decision.change == change
+      and decision.phase == :accept
+      and decision.voters.members == @members
+      and 2 * decision.voters.count > @members
+  }
+  claim @id < @members and @held.voters.members == @members
+  claim @held.change == @decisions.size
+  claim @accepted_in <= @promised
+  claim if @held.phase == :prepare { @accepted_in < @promised and @held.ballot == @promised }
+
+// How a packet compared with what its receiver knew.
+pub type Reaction =
+  | learned  // It had a better ballot or phase, or new bits.
+  | nothing_new
+  | sender_behind  // The receiver has something that the sender lacks.
+  | sender_ahead   // It was about a change that the receiver hasn't reached.
+
+pub type Outcome = waiting | opened_acceptance | decided
+
+pub fn Sensor.new(id: SensorId, members: Size) -> Sensor {
+  require id < members
+
+  Sensor { id, members, held: Packet.beacon(0, members) }
+}
+
+// The first change that this sensor hasn't decided, which is the only one that it votes on.
+pub fn Sensor.change(self) -> Change { @decisions.size }
+
+// What this sensor transmits about a change that it has reached.
+pub fn Sensor.packet_for(self, change: Change) -> read Packet {
+  require change <= @change()
+
+  if change < @change() { @decisions[change] } else { @held }
+}
+
+// Starts a ballot above all that this sensor has voted in.
+pub fn Sensor.propose(edit self, channel: Channel) {
+  claim every id: Int { @held.voters.has(id) == (id == @id) }
+
+  ballot = Ballot { round: @promised.round + 1, proposer: @id }
+  @vote_for(Packet {
+    change: @change(),
+    ballot,
+    phase: :prepare,
+    channel,
+    voters: Voters(@members),
+  })
+}
+
+pub fn Sensor.hear(edit self, packet: Packet) -> Reaction {
+  require packet.voters.members == @members
+
+  // Every bit but its own came from a packet of the same change, ballot and phase.
+  claim every id: Int {
+    if @held.voters.has(id) and id != @id {
+      supplies_bit(old @held, @held, id) or supplies_bit(packet, @held, id)
+    }
+  }
+
+  if packet.change > @change() { return :sender_ahead }
+  if packet.change < @change() {
+    return if packet.is_certificate() { :nothing_new } else { :sender_behind }
+  }
+
+  if @outranks(packet) {
+    return if @held.phase == :beacon { :nothing_new } else { :sender_behind }
+  }
+
+  known = @held.voters.count
+  if @held.merge(packet) {
+    if @held.voters.count > known { return :learned }
+    return if packet.voters.count < known { :sender_behind } else { :nothing_new }
+  }
+
+  // A certificate gets no vote, since it may be for a ballot that this sensor promised to refuse.
+  if packet.is_certificate() { @held = packet } else { @vote_for(packet) }
+  :learned
+}
+
+spec fn supplies_bit(source: Packet, merged: Packet, id: Int) -> Bool {
+  source.voters.has(id)
+    and source.change == merged.change
+    and source.ballot == merged.ballot
+    and source.phase == merged.phase
+}
+
+// Acts on the held packet, if its bits are a majority.
+pub fn Sensor.tally(edit self) -> Outcome {
+  claim (result == :decided)
+    == (old @held.phase == :accept and 2 * old @held.voters.count > @members)
+  claim @decisions == if result == :decided { old @decisions + [old @held] } else { old @decisions }
+
+  // Promises are never carried over as acceptances.
+  claim if result == :opened_acceptance {
+    every id: Int { @held.voters.has(id) == (id == @id) }
+  }
+
+  if @held.is_certificate() {
+    @decisions.push(replace(edit @held, Packet.beacon(@change() + 1, @members)))
+    @promised = no_ballot
+    @accepted_in = no_ballot
+    return :decided
+  }
+
+  // Two majorities of one ballot can report different channels, so only the proposer's counts.
+  if @held.is_mandate() and @held.ballot.proposer == @id {
+    @vote_for(Packet { ..@held, phase: :accept, accepted_in: no_ballot, voters: Voters(@members) })
+    return :opened_acceptance
+  }
+
+  :waiting
+}
+
+pub fn Sensor.reset(edit self) { @held = Packet.beacon(@change(), @members) }
+
+// A certificate ranks first, then the higher ballot, and then accept over prepare. This compares
+// with the votes in flash and not with the held packet, so that a reset can't undo a promise.
+fn Sensor.outranks(self, packet: Packet) -> Bool {
+  if @held.is_certificate() { return true }
+  match packet.phase {
+    :beacon => true
+    :prepare => packet.ballot < @promised or packet.ballot <= @accepted_in
+    :accept => packet.ballot < @promised and not packet.is_certificate()
+  }
+}
+
+// Writes the vote to flash, sets this sensor's bit, and holds the packet in place of the old one.
+fn Sensor.vote_for(edit self, take packet: Packet) {
+  require packet.change == @change(), packet.voters.members == @members
+  require packet.ballot >= @promised
+  require packet.phase == :accept or (packet.phase == :prepare and packet.ballot > @accepted_in)
+
+  @promised = packet.ballot
+  if packet.phase == :accept {
+    @accepted_in = packet.ballot
+    @accepted_channel = packet.channel
+  } else {
+    packet.report_acceptance(@accepted_in, @accepted_channel)
+  }
+
+  packet.voters.add(@id)
+  @held = packet
+}

@@ -1,0 +1,92 @@
+import ./samples { ballot, packet_of }
+
+test "a proposer collects promises, then acceptances, and then decides" {
+  var sensor = Sensor(0, 5)
+  sensor.propose(15)
+  expect sensor.hear(packet_of(:prepare, ballot(1, 0), 15, [0, 1])) == :learned
+  expect sensor.tally() == :waiting
+  expect sensor.hear(packet_of(:prepare, ballot(1, 0), 15, [0, 2])) == :learned
+  expect sensor.tally() == :opened_acceptance
+  expect sensor.held.phase == :accept and sensor.held.voters.list() == [0]
+
+  expect sensor.hear(packet_of(:accept, ballot(1, 0), 15, [0, 3])) == :learned
+  expect sensor.tally() == :waiting
+  expect sensor.hear(packet_of(:accept, ballot(1, 0), 15, [0, 4])) == :learned
+  expect sensor.tally() == :decided
+  expect sensor.decisions.map(decision => decision.channel) == [15]
+  expect sensor.held.change == 1 and sensor.held.phase == :beacon
+}
+
+test "only the proposer acts on a majority of promises" {
+  var sensor = Sensor(3, 5)
+  expect sensor.hear(packet_of(:prepare, ballot(1, 0), 15, [0, 1, 2, 4])) == :learned
+  expect sensor.tally() == :waiting
+}
+
+test "a higher ballot or a later phase replaces the held bits" {
+  var sensor = Sensor(2, 5)
+  _ = sensor.hear(packet_of(:prepare, ballot(1, 0), 15, [0, 1]))
+  better =
+    each(packet_of(:prepare, ballot(2, 0), 15, [0]), packet_of(:accept, ballot(1, 0), 15, [0]))
+  expect sensor.hear(better) == :learned
+  expect sensor.held.is_compatible(better) and sensor.held.voters.list() == [0, 2]
+}
+
+test "an outranked packet is dropped, and its sender is behind" {
+  var sensor = Sensor(2, 5)
+  _ = sensor.hear(packet_of(:accept, ballot(1, 4), 20, [4]))
+  worse = each(
+    packet_of(:accept, ballot(1, 0), 15, [0, 1]),
+    packet_of(:prepare, ballot(1, 4), 20, [1, 3, 4]),
+    packet_of(:accept, ballot(1, 4), 20, [4]),
+    Packet.beacon(0, 5),
+  )
+  expect sensor.hear(worse) == :sender_behind
+  expect sensor.held.channel == 20 and sensor.held.voters.list() == [2, 4]
+}
+
+test "a reset loses the bits, but not the promise or the acceptance" {
+  var sensor = Sensor(2, 5)
+  _ = sensor.hear(packet_of(:accept, ballot(1, 0), 15, [0]))
+  _ = sensor.hear(packet_of(:prepare, ballot(2, 4), 20, [4]))
+  sensor.reset()
+  expect sensor.hear(packet_of(:accept, ballot(1, 3), 26, [3])) == :nothing_new
+  expect sensor.held.voters.count == 0
+
+  expect sensor.hear(packet_of(:prepare, ballot(2, 4), 20, [4])) == :learned
+  expect sensor.held.channel == 15 and sensor.held.accepted_in == ballot(1, 0)
+}
+
+test "a proposer that resets doesn't open the same ballot twice" {
+  var sensor = Sensor(4, 5)
+  sensor.propose(20)
+  _ = sensor.hear(packet_of(:prepare, ballot(1, 4), 20, [2, 3, 4]))
+  expect sensor.tally() == :opened_acceptance
+  sensor.reset()
+
+  late = Packet { ..packet_of(:prepare, ballot(1, 4), 15, [0, 1, 4]), accepted_in: ballot(1, 0) }
+  _ = sensor.hear(late)
+  expect sensor.tally() == :waiting
+  sensor.propose(26)
+  expect sensor.held.ballot == ballot(2, 4) and sensor.held.channel == 20
+}
+
+test "a certificate decides even a sensor that has promised a higher ballot" {
+  var sensor = Sensor(4, 5)
+  sensor.propose(20)
+  expect sensor.hear(packet_of(:accept, ballot(1, 0), 15, [0, 1, 2])) == :learned
+  expect sensor.tally() == :decided
+  expect sensor.packet_for(0).channel == 15 and sensor.packet_for(0).voters.list() == [0, 1, 2]
+}
+
+test "a sensor takes the changes in order" {
+  first = packet_of(:accept, ballot(1, 0), 15, [0, 1, 2])
+  second = Packet { ..first, change: 1, channel: 20 }
+  var sensor = Sensor(4, 5)
+  expect sensor.hear(second) == :sender_ahead and sensor.tally() == :waiting
+  expect sensor.hear(first) == :learned and sensor.tally() == :decided
+  expect sensor.hear(first) == :nothing_new and sensor.tally() == :waiting
+  expect sensor.hear(Packet.beacon(0, 5)) == :sender_behind
+  expect sensor.hear(second) == :learned and sensor.tally() == :decided
+  expect sensor.decisions.map(decision => decision.channel) == [15, 20]
+}
