@@ -1,16 +1,73 @@
 // All the sensors, and the packets that they've sent. Nothing else can change a sensor in here or
-// make up a packet, but a caller may lose, repeat, delay and reorder packets as it likes.
-import ./packet { Change, Channel, Packet }
+// make up a packet, but a caller may lose, repeat, delay and reorder packets as it likes. So the
+// claims on Network hold for every radio, schedule and pattern of resets.
+part agreement
+
+import ./packet { Ballot, Change, Channel, Packet, no_ballot }
 import ./sensor { Outcome, Reaction, Sensor }
-import ./voters { SensorId }
+import ./voters { SensorId, majorities_overlap }
 
-pub type Network { pub readonly sensors: List<Sensor>, pub readonly air: List<Packet> = [] }
+pub type Network {
+  pub readonly sensors: List<Sensor>,
+  pub readonly air: List<Packet> = [],
+  history: ProofOnly<History>,
+}
+  // No two sensors decide different channels for the same change.
+  claim every a in @sensors {
+    every b in @sensors {
+      every change in 0..min(a.decisions.size, b.decisions.size) {
+        a.decisions[change].channel == b.decisions[change].channel
+      }
+    }
+  }
 
-pub fn Network.new(members: Size) -> Network {
-  Network { sensors: List.filled_by(members, id => Sensor(id, members)) }
+  // A decided channel was proposed for that change, and each bit behind it is a real acceptance.
+  claim every sensor in @sensors {
+    every change, decision in sensor.decisions {
+      @history.proposals.has((change, decision.channel)) and every id in 0..@sensors.size {
+        if decision.voters.has(id) { @history.acceptances.has((change, decision.ballot, id)) }
+      }
+    }
+  }
+
+  // Every sensor has a bit of its own, and counts votes against the full membership.
+  claim every id, sensor in @sensors { sensor.id == id and sensor.members == @sensors.size }
+
+  // These carry the proof from one step to the next.
+  claim @history.is_sound(@sensors.size)
+  claim every sensor in @sensors { @history.explains(sensor) }
+  claim every packet in @air { @history.backs(packet, @sensors.size) }
+
+  // No decision is ever forgotten or altered.
+  claim every method {
+    @sensors.size == (old @sensors).size
+      and every id, sensor in old @sensors { sensor.decisions.is_prefix_of(@sensors[id].decisions) }
+  }
+
+// All that the sensors have ever done. Only the proof has this.
+spec data History {
+  proposals: SpecSet<(Change, Channel)>,
+  promises: SpecSet<(Change, Ballot, SensorId)>,
+  acceptances: SpecSet<(Change, Ballot, SensorId)>,
+  mandates: SpecMap<(Change, Ballot), Packet>,  // The promises that opened each accept phase.
 }
 
-pub fn Network.propose(edit self, id: SensorId, channel: Channel) { @sensors[id].propose(channel) }
+pub fn Network.new(members: Size) -> Network {
+  claim result.sensors.size == members
+
+  Network {
+    sensors: List.filled_by(members, id => Sensor(id, members)),
+    history: proof_only(History.empty()),
+  }
+}
+
+pub fn Network.propose(edit self, id: SensorId, channel: Channel) {
+  spec before = self
+  @sensors[id].propose(channel)
+  @history =
+    proof_only(@history.with_proposal(@sensors[id].change(), channel).with_votes(@sensors[id]))
+  proof step_is_safe(before.history, before.sensors, before.air, @history, @sensors, id)
+}
 
 // Returns the packet's position in `air`.
 pub fn Network.transmit(edit self, id: SensorId, change: Change) -> Size {
@@ -19,10 +76,28 @@ pub fn Network.transmit(edit self, id: SensorId, change: Change) -> Size {
 }
 
 pub fn Network.deliver(edit self, position: Size, to: SensorId) -> Reaction {
-  @sensors[to].hear(@air[position])
+  spec before = self
+  reaction = @sensors[to].hear(@air[position])
+  @history = proof_only(@history.with_votes(@sensors[to]))
+  proof stays_explained(before.history, @history, to, before.sensors[to])
+  proof stays_backed(before.history, @history, to, @air[position], @sensors.size)
+  prove @history.is_remembered_by(@sensors[to])
+  prove @history.backs(@sensors[to].held, @sensors.size) by { cases @sensors[to].held.phase }
+  proof step_is_safe(before.history, before.sensors, before.air, @history, @sensors, to)
+  reaction
 }
 
-pub fn Network.tally(edit self, id: SensorId) -> Outcome { @sensors[id].tally() }
+pub fn Network.tally(edit self, id: SensorId) -> Outcome {
+  spec before = self
+  outcome = @sensors[id].tally()
+  if outcome == :opened_acceptance {
+    @history = proof_only(@history.with_mandate(before.sensors[id].held).with_votes(@sensors[id]))
+  }
+
+  proof stays_explained(before.history, @history, id, before.sensors[id])
+  proof step_is_safe(before.history, before.sensors, before.air, @history, @sensors, id)
+  outcome
+}
 
 pub fn Network.reset(edit self, id: SensorId) { @sensors[id].reset() }
 
