@@ -1,0 +1,106 @@
+// The radio channel: who is near enough to hear whom, how links fade, and what collisions destroy.
+import random { Rng }
+import ./voters { SensorId }
+
+pub type Positive = Size where it >= 1, "must be at least 1"
+pub type Distance = F64 where 0.0 < it < F64.infinity(), "must be above 0"
+pub type Decibels = F64 where 0.0 <= it < F64.infinity(), "must be 0 or more"
+
+// Sensors stand near the points of a grid, and are numbered row by row. Distances are in grid
+// steps.
+pub data Field {
+  columns: Positive,
+  rows: Positive,
+  range: Distance,    // Where a signal that hasn't faded is just audible.
+  fading: Decibels,   // The standard deviation of a link's strength over time.
+  capture: Decibels,  // How far a signal must stand above all the others together.
+}
+
+pub fn Field.members(self) -> Size { @columns * @rows }
+
+const max_displacement = 0.25  // From a sensor's grid point, along each axis.
+const loss_per_decade = 40.0   // In decibels, as is usual for antennas near the ground.
+const horizon = 2.0            // Beyond this many ranges, a signal is neither heard nor interferes.
+const fade_memory = 0.95       // From one slot to the next, so a fade lasts about 20 slots.
+
+// Strengths are in decibels above the weakest audible signal, and are the same in both directions.
+type Link { strength: F64, fade: F64 }
+type Neighbor { id: SensorId, link: Size }
+type Signal { sender: SensorId, strength: F64 }
+
+pub type Reception = silence | collision | heard(sender: SensorId)
+
+pub type Radio { field: Field, links: List<Link>, neighbors: List<List<Neighbor>>, rng: Rng }
+
+pub fn Radio.new(field: Field, take rng: Rng) -> Radio {
+  var places = List<(F64, F64)>()
+  for id in 0..field.members() {
+    places.push((displaced(id % field.columns, edit rng), displaced(id / field.columns, edit rng)))
+  }
+
+  reach = horizon * field.range
+  var links = List<Link>(), neighbors = List.filled(places.size, List<Neighbor>())
+  for a, here in places {
+    for b in a + 1..places.size {
+      rows_apart = b / field.columns - a / field.columns
+      if F64(rows_apart) > reach + 2.0 * max_displacement { break }
+      distance = (places[b].0 - here.0).hypot(places[b].1 - here.1)
+      if distance > reach { continue }
+
+      neighbors[a].push(Neighbor { id: b, link: links.size })
+      neighbors[b].push(Neighbor { id: a, link: links.size })
+      strength = loss_per_decade * (field.range.log10() - distance.log10())
+      links.push(Link { strength, fade: rng.normal() })
+    }
+  }
+
+  Radio { field, links, neighbors, rng }
+}
+
+fn displaced(grid_line: Int, edit rng: Rng) -> F64 {
+  F64(grid_line) + max_displacement * (2.0 * rng.float() - 1.0)
+}
+
+// How many others a sensor hears on average, while its links are at their usual strength.
+pub fn Radio.mean_neighbors(self) -> F64 {
+  2.0 * F64(@links.count(link => link.strength >= 0.0)) / F64(@field.members())
+}
+
+// Moves on by one slot. Each fade wanders, and keeps a standard deviation of 1.
+pub fn Radio.advance(edit self) {
+  novelty = (1.0 - fade_memory * fade_memory).sqrt()
+  for edit link in @links {
+    link.fade = fade_memory * link.fade + novelty * @rng.normal()
+  }
+}
+
+pub fn Radio.listen(self, listener: SensorId, is_transmitting: fn(SensorId) -> Bool) -> Reception {
+  // A radio can't listen while it transmits.
+  if is_transmitting(listener) { return :silence }
+
+  var signals = List<Signal>()
+  for neighbor in @neighbors[listener] {
+    if not is_transmitting(neighbor.id) { continue }
+    link = @links[neighbor.link]
+    signals.push(Signal {
+      sender: neighbor.id,
+      strength: link.strength + link.fade * @field.fading,
+    })
+  }
+
+  decode(signals, @field.capture)
+}
+
+// The strongest signal gets through if it's audible, and drowns out the rest by the capture margin.
+fn decode(signals: [Signal], capture: Decibels) -> Reception {
+  strongest = signals.max_by(signal => signal.strength) else return :silence
+  if strongest.strength < 0.0 { return :silence }
+
+  var interference = 0.0
+  for signal in signals {
+    if signal.sender == strongest.sender { continue }
+    interference += 10.0.pow((signal.strength - strongest.strength + capture) / 10.0)
+  }
+
+  if interference < 1.0 { :heard(strongest.sender) } else { :collision }
+}
