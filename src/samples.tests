@@ -1,5 +1,7 @@
 // Shorthands that several modules' tests share.
 import ./packet { Ballot, Channel, Packet, Phase }
+import ./radio { Field, Positive }
+import ./scenario { Contest, Proposal, Scenario }
 import ./voters { SensorId, Voters }
 
 pub fn ballot(round: Size, proposer: SensorId) -> Ballot { Ballot { round, proposer } }
@@ -9,4 +11,21 @@ pub fn packet_of(phase: Phase, ballot: Ballot, channel: Channel, ids: [SensorId]
   var voters = Voters(5)
   for id in ids { voters.add(id) }
   Packet { change: 0, ballot, phase, channel, voters }
+}
+
+pub fn contest(rivals: [(SensorId, Channel)]) -> Contest {
+  Contest { rivals: rivals.map(((sensor, channel)) => Proposal { sensor, channel }) }
+}
+
+// Sensor 0 proposes channel 15, and nothing fades or fails.
+pub fn calm(columns: Positive, rows: Positive) -> Scenario {
+  Scenario {
+    field: Field { columns, rows, range: 1.6, fading: 0.0, capture: 3.0 },
+    contests: [contest([(0, 15)])],
+    dead: [],
+    reset_chance: 0.0,
+    downtime: 10,
+    max_slots: 5000,
+    seed: 1,
+  }
 }

@@ -1,0 +1,135 @@
+// Runs a scenario one time slot at a time.
+import random { Rng }
+import ./network { Network }
+import ./pacer { Pacer }
+import ./packet { Change, Packet }
+import ./radio { Radio }
+import ./scenario { Scenario }
+import ./sensor { Reaction }
+import ./voters { SensorId }
+
+pub type Power = on | restarting(back_in_slot: Int) | dead
+
+// Something that one sensor did.
+pub type Event =
+  | reset
+  | proposed(read Packet)
+  | sent(read Packet)
+  | collision
+  | heard(sender: SensorId, Reaction)
+  | opened_acceptance(read Packet)
+  | decided(read Packet)
+
+pub type Simulation {
+  pub readonly scenario: Scenario,
+  pub readonly slot: Size = 0,  // The last one that ran. The first is 1.
+  pub readonly network: Network,
+  pub readonly radio: Radio,
+  pub readonly power: List<Power>,
+  pacers: List<Pacer>,
+  rng: Rng,
+}
+
+pub fn Simulation.new(scenario: Scenario) -> Simulation {
+  members = scenario.field.members()
+  var power = List.filled(members, Power.on)
+  for id in scenario.dead { power[id] = :dead }
+  Simulation {
+    scenario,
+    network: Network(members),
+    radio: Radio(scenario.field, random.stream(scenario.seed, 0)),
+    power,
+    pacers: List.filled(members, Pacer()),
+    rng: random.stream(scenario.seed, 1),
+  }
+}
+
+// Every sensor that isn't dead has decided every change.
+pub fn Simulation.is_settled(self) -> Bool {
+  changes = @scenario.contests.size
+  @network.sensors.any(sensor => sensor.change() == changes)
+    and @network.sensors.all(sensor => sensor.change() == changes or @power[sensor.id] == :dead)
+}
+
+pub fn Simulation.is_over(self) -> Bool { @slot >= @scenario.max_slots or @is_settled() }
+
+pub fn Simulation.step(edit self, observe: fn(SensorId, Event)) {
+  @slot += 1
+  @radio.advance()
+  @network.clear_air()
+
+  var awake = List<SensorId>()
+  for id in 0..@power.size {
+    @update_power(id, observe)
+    if @power[id] == :on { awake.push(id) }
+  }
+
+  var on_air = List.filled<Size?>(@power.size, none)
+  for id in awake {
+    @propose(id, observe)
+    on_air[id] = @transmit(id, observe)
+  }
+
+  for id in awake {
+    @listen(id, on_air, observe)
+    @tally(id, observe)
+  }
+}
+
+fn Simulation.update_power(edit self, id: SensorId, observe: fn(SensorId, Event)) {
+  if @power[id] == :restarting(@slot) { @power[id] = :on }
+  if @power[id] == :on and @rng.chance(@scenario.reset_chance) {
+    @power[id] = :restarting(@slot + @scenario.downtime)
+    @network.reset(id)
+    @pacers[id] = Pacer()
+    observe(id, :reset)
+  }
+}
+
+fn Simulation.propose(edit self, id: SensorId, observe: fn(SensorId, Event)) {
+  channel = @scenario.wish(id, @change_of(id)) else return
+  if not @pacers[id].should_propose(@network.sensors[id].promised, edit @rng) { return }
+  @network.propose(id, channel)
+  @pacers[id].note_news()
+  observe(id, :proposed(@network.sensors[id].held))
+}
+
+// Returns the position of the packet in the air, or none if the sensor listens.
+fn Simulation.transmit(edit self, id: SensorId, observe: fn(SensorId, Event)) -> Size? {
+  current = @change_of(id)
+  change = try @pacers[id].next_slot(current, edit @rng)
+  position = @network.transmit(id, change)
+  observe(id, :sent(@network.air[position]))
+  position
+}
+
+fn Simulation.listen(edit self, id: SensorId, on_air: [Size?], observe: fn(SensorId, Event)) {
+  match @radio.listen(id, other => on_air[other] is not none) {
+    :silence => {}
+    :collision => observe(id, :collision)
+    :heard(sender) => {
+      position = on_air[sender] else panic("a sensor that was heard must have transmitted")
+      reaction = @network.deliver(position, id)
+      current = @change_of(id)
+      @pacers[id].note_packet(reaction, @network.air[position].change, current)
+      observe(id, :heard(sender, reaction))
+    }
+  }
+}
+
+fn Simulation.tally(edit self, id: SensorId, observe: fn(SensorId, Event)) {
+  change = @change_of(id)
+  match @network.tally(id) {
+    :waiting => {}
+    :opened_acceptance => {
+      @pacers[id].note_news()
+      observe(id, :opened_acceptance(@network.sensors[id].held))
+    }
+    :decided => {
+      @pacers[id].note_decision(change)
+      observe(id, :decided(@network.sensors[id].decisions[change]))
+    }
+  }
+}
+
+fn Simulation.change_of(self, id: SensorId) -> Change { @network.sensors[id].change() }
