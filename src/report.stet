@@ -1,0 +1,62 @@
+// Tells the story of one run.
+import ./record { Milestone, Progress, Record }
+import ./scenario { Scenario }
+
+pub fn describe(scenario: Scenario, record: Record) -> Text {
+  var paragraphs: List<Text> = [introduction(scenario, record)]
+  for change, progress in record.changes {
+    paragraphs.push(
+      "Change {change}: {verdict(progress, scenario.field.members())}\n{timeline(progress)}"
+    )
+  }
+
+  paragraphs.push(conclusion(record))
+  paragraphs.join("\n")
+}
+
+fn introduction(scenario: Scenario, record: Record) -> Text {
+  field = scenario.field
+  "{field.members().with_noun("sensor", "sensors")} on a {field.columns} by {field.rows} field, "
+    + "with {record.mean_neighbors.to_fixed(1)} neighbors on average. "
+    + "A majority is {field.members() / 2 + 1}.\n"
+}
+
+// The first decision can speak for the rest, since Network is proved to keep them the same.
+fn verdict(progress: Progress, members: Size) -> Text {
+  first = progress.decisions.first() else return "undecided"
+  "channel {first.channel}, decided by {progress.decisions.size} of {members}"
+}
+
+// Lists each ballot's phases, and the first and last decisions.
+fn timeline(progress: Progress) -> Text {
+  var milestones = progress.openings + progress.decisions.first_items(1)
+  if progress.decisions.size > 1 { milestones.extend(progress.decisions.last_items(1)) }
+  milestones.sort_by(milestone => milestone.slot)
+
+  var lines = ""
+  for milestone in milestones {
+    slot = "{milestone.slot}".pad_start(4)
+    lines.add("  slot {slot}  sensor {milestone.sensor} {action(milestone)}\n")
+  }
+
+  lines
+}
+
+fn action(milestone: Milestone) -> Text {
+  Milestone { step, ballot, channel, .. } = milestone
+  match step {
+    :proposed => "starts ballot {ballot} for channel {channel}"
+    :opened_acceptance => "has a majority of promises for {ballot}, and offers channel {channel}"
+    :decided(bits) =>
+      "decides channel {channel} on {bits.with_noun("acceptance", "acceptances")} of {ballot}"
+  }
+}
+
+fn conclusion(record: Record) -> Text {
+  outcome = if record.is_settled { "Settled in" } else { "Not settled after" }
+  "{outcome} {record.slots.with_noun("slot", "slots")}: "
+    + "{record.sent.with_noun("packet", "packets")} sent, "
+    + "{record.heard.with_noun("reception", "receptions")}, "
+    + "{record.collisions.with_noun("collision", "collisions")}, "
+    + "{record.resets.with_noun("reset", "resets")}.\n"
+}
