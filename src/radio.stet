@@ -2,7 +2,7 @@
 import random { Rng }
 import ./voters { SensorId }
 
-pub type Positive = Size where it >= 1, "must be at least 1"
+pub type Positive = Int where it >= 1
 pub type Distance = F64 where 0.0 < it < F64.infinity(), "must be above 0"
 pub type Decibels = F64 where 0.0 <= it < F64.infinity(), "must be 0 or more"
 

@@ -18,13 +18,13 @@ fn introduction(scenario: Scenario, record: Record) -> Text {
   field = scenario.field
   "{field.members().with_noun("sensor", "sensors")} on a {field.columns} by {field.rows} field, "
     + "with {record.mean_neighbors.to_fixed(1)} neighbors on average. "
-    + "A majority is {field.members() / 2 + 1}.\n"
+    + "A majority is {(field.members() / 2 + 1).with_commas()}.\n"
 }
 
 // The first decision can speak for the rest, since Network is proved to keep them the same.
 fn verdict(progress: Progress, members: Size) -> Text {
   first = progress.decisions.first() else return "undecided"
-  "channel {first.channel}, decided by {progress.decisions.size} of {members}"
+  "channel {first.channel}, decided by {progress.decisions.size.with_commas()} of {members.with_commas()}"
 }
 
 // Lists each ballot's phases, and the first and last decisions.
@@ -58,5 +58,5 @@ fn conclusion(record: Record) -> Text {
     + "{record.sent.with_noun("packet", "packets")} sent, "
     + "{record.heard.with_noun("reception", "receptions")}, "
     + "{record.collisions.with_noun("collision", "collisions")}, "
-    + "{record.resets.with_noun("reset", "resets")}.\n"
+    + "{record.resets.with_noun("reset", "resets")}."
 }

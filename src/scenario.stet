@@ -25,3 +25,27 @@ pub fn Scenario.wish(self, id: SensorId, change: Change) -> Channel? {
   contest = try @contests.get(change)
   contest.rivals.first_where(rival => rival.sensor == id)?.channel
 }
+
+pub Contest is Shown {
+  fn text(self) -> Text {
+    @rivals.map(rival => "{rival.sensor}:{rival.channel}").join(",")
+  }
+}
+
+pub Contest is FromText {
+  misfit = "must be SENSOR:CHANNEL, or several of those from different sensors, as in 0:15,7:20"
+
+  fn read(text: Str) -> Contest? {
+    var rivals = List<Proposal>()
+    for part in text.split(',') {
+      (before, after) = part.cut(':')
+      sensor = try parse_number(before)
+      if rivals.any(rival => rival.sensor == sensor) { return none }
+      rivals.push(Proposal { sensor, channel: try parse_number(try after) })
+    }
+
+    Contest { rivals }
+  }
+}
+
+fn parse_number(digits: Str) -> Size? { Size.of(try digits.to_u64()) }

@@ -8,7 +8,7 @@ import ./scenario { Scenario }
 import ./sensor { Reaction }
 import ./voters { SensorId }
 
-pub type Power = on | restarting(back_in_slot: Int) | dead
+pub type Power = on | restarting(since_slot: Size) | dead
 
 // Something that one sensor did.
 pub type Event =
@@ -77,9 +77,9 @@ pub fn Simulation.step(edit self, observe: fn(SensorId, Event)) {
 }
 
 fn Simulation.update_power(edit self, id: SensorId, observe: fn(SensorId, Event)) {
-  if @power[id] == :restarting(@slot) { @power[id] = :on }
+  if @power[id] is :restarting(since) and @slot - since >= @scenario.downtime { @power[id] = :on }
   if @power[id] == :on and @rng.chance(@scenario.reset_chance) {
-    @power[id] = :restarting(@slot + @scenario.downtime)
+    @power[id] = :restarting(@slot)
     @network.reset(id)
     @pacers[id] = Pacer()
     observe(id, :reset)

@@ -1,0 +1,58 @@
+// These tests run the real main on a simulated machine.
+import server/scenarios { run_command }
+
+fn with_tool(scene: fn()) { scenarios.run(main, autostart: false, scene) }
+
+test "with no arguments, opposite corners compete" with scenarios {
+  with_tool(() => {
+    run = run_command("")
+    expect run.exit_code == 0 and run.stderr == ""
+    expect run.stdout.contains("sensor 0 starts ballot 1.0 for channel 15")
+    expect run.stdout.contains("Change 0: channel 20, decided by 96 of 96")
+  })
+}
+
+test "each operand is a change" with scenarios {
+  with_tool(() => {
+    output = run_command("--columns 3 --rows 2 0:11 5:26,2:26").stdout
+    expect output.contains("Change 0: channel 11, decided by 6 of 6")
+    expect output.contains("Change 1: channel 26, decided by 6 of 6")
+  })
+}
+
+test "the seed decides the run" with scenarios {
+  with_tool(() => {
+    run = run_command("--rows 2 --seed 7")
+    expect run_command("--rows 2 --seed 7") == run
+    expect run_command("--rows 2 --seed 8") != run
+  })
+}
+
+test "a field that can't settle exits with 1" with scenarios {
+  trouble = each("--dead 1 --dead 2", "--resets 1", "--range 0.1", "--slots 1")
+  with_tool(() => {
+    run = run_command("--columns 2 --rows 2 {trouble}")
+    expect run.exit_code == 1 and run.stdout.contains("Change 0: undecided")
+  })
+}
+
+test "a wrong command line exits with 2, and says why" with scenarios {
+  (arguments, reason) = each(
+    ("96:15", "there's no sensor 96"),
+    ("--dead 96", "there's no sensor 96"),
+    ("15", "must be SENSOR:CHANNEL"),
+    ("0:15,", "must be SENSOR:CHANNEL"),
+    ("0:-1", "must be SENSOR:CHANNEL"),
+    ("0:15,0:20", "from different sensors"),
+    ("--rows 0", "must be at least 1"),
+    ("--range 0", "must be above 0"),
+    ("--fading -1", "must be 0 or more"),
+    ("--resets 1.5", "must be from 0 to 1"),
+    ("--rows 9999999999 --columns 9999999999", "too many sensors"),
+  )
+  with_tool(() => {
+    run = run_command(arguments)
+    expect run.exit_code == 2 and run.stdout == ""
+    expect run.stderr.contains(reason)
+  })
+}
