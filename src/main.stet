@@ -11,6 +11,6 @@ fn main() -> u8 {
   options = cli.read<Options>("floods") catch e { return cli.report(e) }
   scenario = options.scenario() catch e { return cli.report(e) }
   record = Record.of(scenario)
-  Console.print(report.describe(scenario, record))
+  Console.print(report.describe(scenario, record, options.maps))
   if record.is_settled { 0 } else { 1 }
 }

@@ -21,6 +21,7 @@ pub data Options {
   dead: List<SensorId>,      // a member that never runs
   slots: Positive = 10_000,  // give up after this many slots
   seed: Int = 1,             // the same seed gives the same run
+  maps: Size = 6,            // how many maps to draw of each change
 }
 
 pub Options is cli.Cli {

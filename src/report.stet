@@ -1,15 +1,17 @@
 // Tells the story of one run.
+import ./maps
 import ./record { Milestone, Progress, Record }
 import ./scenario { Scenario }
 
-pub fn describe(scenario: Scenario, record: Record) -> Text {
+pub fn describe(scenario: Scenario, record: Record, map_count: Size) -> Text {
+  drawings = maps.draw(scenario, record, map_count)
   var paragraphs: List<Text> = [introduction(scenario, record)]
   for change, progress in record.changes {
-    paragraphs.push(
-      "Change {change}: {verdict(progress, scenario.field.members())}\n{timeline(progress)}"
-    )
+    heading = "Change {change}: {verdict(progress, scenario.field.members())}\n"
+    paragraphs.push(heading + timeline(progress) + drawings[change])
   }
 
+  if drawings.any(drawing => not drawing.is_empty()) { paragraphs.push(maps.legend) }
   paragraphs.push(conclusion(record))
   paragraphs.join("\n")
 }

@@ -1,6 +1,6 @@
 import ./samples { calm }
 
-fn story(scenario: Scenario) -> Text { describe(scenario, Record.of(scenario)) }
+fn story(scenario: Scenario) -> Text { describe(scenario, Record.of(scenario), map_count: 0) }
 
 test "a lone sensor is its own majority" {
   expect story(calm(1, 1)).lines()[..6] == [
