@@ -6,11 +6,20 @@ import cli
 import ./options { Options }
 import ./record { Record }
 import ./report
+import ./scenario { Scenario }
+import ./slot_log
 
 fn main() -> u8 {
   options = cli.read<Options>("floods") catch e { return cli.report(e) }
   scenario = options.scenario() catch e { return cli.report(e) }
+  if show(scenario, options) { 0 } else { 1 }
+}
+
+// Returns whether the field settled.
+fn show(scenario: Scenario, options: Options) -> Bool {
+  if options.trace { return slot_log.run(scenario, line => Console.print(line)) }
+
   record = Record.of(scenario)
   Console.print(report.describe(scenario, record, options.maps))
-  if record.is_settled { 0 } else { 1 }
+  record.is_settled
 }

@@ -56,3 +56,11 @@ test "a wrong command line exits with 2, and says why" with scenarios {
     expect run.stderr.contains(reason)
   })
 }
+
+test "a trace has the same exit codes" with scenarios {
+  with_tool(() => {
+    run = run_command("--columns 2 --rows 1 --trace")
+    expect run.exit_code == 0 and run.stdout.starts_with("slot 1: sensor 0 proposes")
+    expect run_command("--columns 2 --rows 1 --trace --slots 2").exit_code == 1
+  })
+}

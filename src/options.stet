@@ -22,6 +22,7 @@ pub data Options {
   slots: Positive = 10_000,  // give up after this many slots
   seed: Int = 1,             // the same seed gives the same run
   maps: Size = 6,            // how many maps to draw of each change
+  trace: Bool,               // print every packet, collision and reset instead
 }
 
 pub Options is cli.Cli {

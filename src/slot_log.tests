@@ -1,0 +1,17 @@
+import ./samples { ballot, calm, packet_of }
+
+test "a packet is shown with one bit for each member, from sensor 0" {
+  packet = packet_of(:prepare, ballot(2, 3), 15, [0, 3])
+  expect contents(packet) == "prepare change=0 ballot=2.3 channel=15 voters=10010"
+  expect contents(Packet { ..packet, accepted_in: ballot(1, 0) }).ends_with(" accepted_in=1.0")
+  expect contents(Packet.beacon(2, 5)) == "beacon change=2"
+}
+
+test "the log follows a change from its proposal to its last decision" {
+  var lines = List<Text>()
+  expect run(calm(2, 1), line => lines.push(line))
+  expect lines[0] == "slot 1: sensor 0 proposes prepare change=0 ballot=1.0 channel=15 voters=10"
+  expect lines.count(
+    line => line.ends_with("decides accept change=0 ballot=1.0 channel=15 voters=11")
+  ) == 2
+}
