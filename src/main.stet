@@ -8,6 +8,7 @@ import ./record { Record }
 import ./report
 import ./scenario { Scenario }
 import ./slot_log
+import ./survey { Survey }
 
 fn main() -> u8 {
   options = cli.read<Options>("floods") catch e { return cli.report(e) }
@@ -18,6 +19,11 @@ fn main() -> u8 {
 // Returns whether the field settled.
 fn show(scenario: Scenario, options: Options) -> Bool {
   if options.trace { return slot_log.run(scenario, line => Console.print(line)) }
+  if options.runs is some(runs) {
+    survey = Survey.of(scenario, runs)
+    Console.print(survey.describe())
+    return survey.is_settled()
+  }
 
   record = Record.of(scenario)
   Console.print(report.describe(scenario, record, options.maps))

@@ -44,6 +44,7 @@ test "a wrong command line exits with 2, and says why" with scenarios {
     ("0:15,", "must be SENSOR:CHANNEL"),
     ("0:-1", "must be SENSOR:CHANNEL"),
     ("0:15,0:20", "from different sensors"),
+    ("--trace --runs 2", "can't go with --runs"),
     ("--rows 0", "must be at least 1"),
     ("--range 0", "must be above 0"),
     ("--fading -1", "must be 0 or more"),
@@ -62,5 +63,13 @@ test "a trace has the same exit codes" with scenarios {
     run = run_command("--columns 2 --rows 1 --trace")
     expect run.exit_code == 0 and run.stdout.starts_with("slot 1: sensor 0 proposes")
     expect run_command("--columns 2 --rows 1 --trace --slots 2").exit_code == 1
+  })
+}
+
+test "a survey exits with 1 unless every run settles" with scenarios {
+  with_tool(() => {
+    run = run_command("--columns 2 --rows 2 --runs 5")
+    expect run.exit_code == 0 and run.stdout.ends_with("5 of 5 runs settled.\n")
+    expect run_command("--columns 2 --rows 2 --runs 5 --slots 2").exit_code == 1
   })
 }

@@ -23,7 +23,8 @@ pub data Options {
   seed: Int = 1,             // the same seed gives the same run
   maps: Size = 6,            // how many maps to draw of each change
   trace: Bool,               // print every packet, collision and reset instead
-}
+  runs: Positive?,           // sum up this many runs instead, with seeds that count up
+} where runs is none or not trace, "--trace shows one run, so it can't go with --runs"
 
 pub Options is cli.Cli {
   changes as "CHANGE",

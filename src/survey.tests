@@ -1,0 +1,34 @@
+import ./samples { calm }
+
+test "each trial is the run that its seed gives alone" {
+  survey = Survey.of(Scenario { ..calm(3, 3), seed: 7 }, 3)
+  expect survey.is_settled()
+  expect survey.trials.map(trial => trial.seed) == [7, 8, 9]
+  expect survey.trials[2].sent == Record.of(Scenario { ..calm(3, 3), seed: 9 }).sent
+}
+
+test "the summary covers every run, and names one that didn't settle" {
+  trial = Trial {
+    seed: 1,
+    is_settled: true,
+    slots: 90,
+    ballots: 1,
+    sent: 40,
+    collisions: 3,
+    resets: 0,
+  }
+
+  stuck = Trial { ..trial, seed: 2, is_settled: false, slots: 5000, ballots: 12 }
+  survey = Survey { trials: [trial, stuck, Trial { ..trial, seed: 3, slots: 70 }] }
+  expect not survey.is_settled()
+  expect survey.describe() == """
+                least  median   most
+    slots          70      90  5,000
+    ballots         1       1     12
+    packets        40      40     40
+    collisions      3       3      3
+    resets          0       0      0
+
+    2 of 3 runs settled. The first that didn't has --seed 2.
+    """
+}
