@@ -12,7 +12,7 @@ spec fn History.with_proposal(self, change: Change, channel: Channel) -> History
 
 // Records the votes that are in this sensor's flash.
 spec fn History.with_votes(self, sensor: Sensor) -> History {
-  promises = @promises.with_key((sensor.change(), sensor.promised, sensor.id))
+  promises = @promises.with_key((sensor.change(), sensor.promised(), sensor.id))
   if sensor.accepted_in == no_ballot { return History { ..self, promises } }
   acceptances = @acceptances.with_key((sensor.change(), sensor.accepted_in, sensor.id))
   History { ..self, promises, acceptances }
@@ -72,7 +72,7 @@ spec fn History.is_remembered_by(self, sensor: Sensor) -> Bool {
   every change: Change {
     every ballot: Ballot {
       (if @promises.has((change, ballot, sensor.id)) {
-        (change, ballot) <= (sensor.change(), sensor.promised)
+        (change, ballot) <= (sensor.change(), sensor.promised())
       })
         and if @acceptances.has((change, ballot, sensor.id)) {
           (change, ballot) <= (sensor.change(), sensor.accepted_in)
@@ -86,6 +86,7 @@ spec fn History.explains(self, sensor: Sensor) -> Bool {
     and (sensor.accepted_in == no_ballot
       or (@opened(sensor.change(), sensor.accepted_in, sensor.accepted_channel)
         and @acceptances.has((sensor.change(), sensor.accepted_in, sensor.id))))
+    and @backs(sensor.last_vote, sensor.members)
     and @backs(sensor.held, sensor.members)
     and every decision in sensor.decisions { @backs(decision, sensor.members) }
 }
@@ -130,6 +131,10 @@ proof fn stays_sound(
 
 proof fn stays_explained(past: History, now: History, actor: SensorId, sensor: Sensor) {
   require now.follows(past, actor), past.explains(sensor)
+  claim now.backs(sensor.last_vote, sensor.members) by {
+    stays_backed(past, now, actor, sensor.last_vote, sensor.members)
+  }
+
   claim now.backs(sensor.held, sensor.members) by {
     stays_backed(past, now, actor, sensor.held, sensor.members)
   }

@@ -8,12 +8,13 @@ pub type Sensor {
   pub readonly members: Size,
 
   // These are in flash, and survive a reset. The votes are for the first undecided change.
-  pub readonly promised: Ballot = no_ballot,
+  pub readonly last_vote: Packet,  // As it was when this sensor set its bit, or else a beacon.
   pub readonly accepted_in: Ballot = no_ballot,
   pub readonly accepted_channel: Channel = 0,
   pub readonly decisions: List<Packet> = [],  // The certificate for each decided change.
 
-  // The best packet so far, with all the bits that were heard for it. A reset loses it.
+  // The best packet so far, with all the bits that were heard for it. A reset goes back to
+  // `last_vote`.
   pub readonly held: Packet,
 }
   // Each decision rests on acceptance bits from more than half of the full membership.
@@ -25,8 +26,10 @@ pub type Sensor {
   }
   claim @id < @members and @held.voters.members == @members
   claim @held.change == @decisions.size
-  claim @accepted_in <= @promised
-  claim if @held.phase == :prepare { @accepted_in < @promised and @held.ballot == @promised }
+  claim @last_vote.change == @decisions.size and @last_vote.voters.members == @members
+  claim @accepted_in <= @promised()
+  claim if @last_vote.phase == :prepare { @accepted_in < @promised() }
+  claim if @held.phase == :prepare { @accepted_in < @promised() and @held.ballot == @promised() }
 
 // How a packet compared with what its receiver knew.
 pub type Reaction =
@@ -40,8 +43,12 @@ pub type Outcome = waiting | opened_acceptance | decided
 pub fn Sensor.new(id: SensorId, members: Size) -> Sensor {
   require id < members
 
-  Sensor { id, members, held: Packet.beacon(0, members) }
+  beacon = Packet.beacon(0, members)
+  Sensor { id, members, last_vote: beacon, held: beacon }
 }
+
+// This sensor will accept no ballot below this one.
+pub fn Sensor.promised(self) -> Ballot { @last_vote.ballot }
 
 // The first change that this sensor hasn't decided, which is the only one that it votes on.
 pub fn Sensor.change(self) -> Change { @decisions.size }
@@ -57,7 +64,7 @@ pub fn Sensor.packet_for(self, change: Change) -> read Packet {
 pub fn Sensor.propose(edit self, channel: Channel) {
   claim every id: Int { @held.voters.has(id) == (id == @id) }
 
-  ballot = Ballot { round: @promised.round + 1, proposer: @id }
+  ballot = Ballot { round: @promised().round + 1, proposer: @id }
   @vote_for(Packet {
     change: @change(),
     ballot,
@@ -117,7 +124,7 @@ pub fn Sensor.tally(edit self) -> Outcome {
 
   if @held.is_certificate() {
     @decisions.push(replace(edit @held, Packet.beacon(@change() + 1, @members)))
-    @promised = no_ballot
+    @last_vote = @held
     @accepted_in = no_ballot
     return :decided
   }
@@ -131,26 +138,25 @@ pub fn Sensor.tally(edit self) -> Outcome {
   :waiting
 }
 
-pub fn Sensor.reset(edit self) { @held = Packet.beacon(@change(), @members) }
+// The sensor comes back repeating its last vote, so a ballot can't die out however many reset.
+pub fn Sensor.reset(edit self) { @held = @last_vote }
 
-// A certificate ranks first, then the higher ballot, and then accept over prepare. This compares
-// with the votes in flash and not with the held packet, so that a reset can't undo a promise.
+// A certificate ranks first, then the higher ballot, and then accept over prepare.
 fn Sensor.outranks(self, packet: Packet) -> Bool {
   if @held.is_certificate() { return true }
   match packet.phase {
     :beacon => true
-    :prepare => packet.ballot < @promised or packet.ballot <= @accepted_in
-    :accept => packet.ballot < @promised and not packet.is_certificate()
+    :prepare => packet.ballot < @promised() or packet.ballot <= @accepted_in
+    :accept => packet.ballot < @promised() and not packet.is_certificate()
   }
 }
 
 // Writes the vote to flash, sets this sensor's bit, and holds the packet in place of the old one.
 fn Sensor.vote_for(edit self, take packet: Packet) {
   require packet.change == @change(), packet.voters.members == @members
-  require packet.ballot >= @promised
+  require packet.ballot >= @promised()
   require packet.phase == :accept or (packet.phase == :prepare and packet.ballot > @accepted_in)
 
-  @promised = packet.ballot
   if packet.phase == :accept {
     @accepted_in = packet.ballot
     @accepted_channel = packet.channel
@@ -159,5 +165,6 @@ fn Sensor.vote_for(edit self, take packet: Packet) {
   }
 
   packet.voters.add(@id)
+  @last_vote = packet
   @held = packet
 }

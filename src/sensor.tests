@@ -45,15 +45,16 @@ test "an outranked packet is dropped, and its sender is behind" {
   expect sensor.held.channel == 20 and sensor.held.voters.list() == [2, 4]
 }
 
-test "a reset loses the bits, but not the promise or the acceptance" {
+test "a reset loses the merged bits, but not the promise or the acceptance" {
   var sensor = Sensor(2, 5)
   _ = sensor.hear(packet_of(:accept, ballot(1, 0), 15, [0]))
   _ = sensor.hear(packet_of(:prepare, ballot(2, 4), 20, [4]))
+  _ = sensor.hear(packet_of(:prepare, ballot(2, 4), 20, [3, 4]))
   sensor.reset()
-  expect sensor.hear(packet_of(:accept, ballot(1, 3), 26, [3])) == :nothing_new
-  expect sensor.held.voters.count == 0
+  expect sensor.hear(packet_of(:accept, ballot(1, 3), 26, [3])) == :sender_behind
+  expect sensor.held.ballot == ballot(2, 4) and sensor.held.voters.list() == [2, 4]
 
-  expect sensor.hear(packet_of(:prepare, ballot(2, 4), 20, [4])) == :learned
+  expect sensor.hear(packet_of(:prepare, ballot(3, 4), 20, [4])) == :learned
   expect sensor.held.channel == 15 and sensor.held.accepted_in == ballot(1, 0)
 }
 

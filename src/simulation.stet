@@ -88,7 +88,7 @@ fn Simulation.update_power(edit self, id: SensorId, observe: fn(SensorId, Event)
 
 fn Simulation.propose(edit self, id: SensorId, observe: fn(SensorId, Event)) {
   channel = @scenario.wish(id, @change_of(id)) else return
-  if not @pacers[id].should_propose(@network.sensors[id].promised, edit @rng) { return }
+  if not @pacers[id].should_propose(@network.sensors[id].promised(), edit @rng) { return }
   @network.propose(id, channel)
   @pacers[id].note_news()
   observe(id, :proposed(@network.sensors[id].held))

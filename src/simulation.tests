@@ -83,3 +83,7 @@ test "in a slot, a sensor sends or receives one packet at most, and none while i
     })
   }
 }
+
+test "a proposer that resets before its patience can run out still gets a decision" {
+  expect finish(Scenario { ..calm(3, 1), reset_chance: 0.1, seed: each(1..20) }).is_settled()
+}
