@@ -44,6 +44,10 @@ pub fn Packet.is_mandate(self) -> Bool { @phase == :prepare and @voters.is_major
 // A certificate shows that the packet's channel has been chosen.
 pub fn Packet.is_certificate(self) -> Bool { @phase == :accept and @voters.is_majority() }
 
+// How many of the bits that a majority needs are here. Any more are merged, but aren't worth the
+// airtime that the next phase could use.
+pub fn Packet.evidence(self) -> Size { min(@voters.count, @voters.members / 2 + 1) }
+
 pub fn Packet.is_compatible(self, other: Packet) -> Bool {
   @change == other.change and @ballot == other.ballot and @phase == other.phase
 }

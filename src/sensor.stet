@@ -33,7 +33,7 @@ pub type Sensor {
 
 // How a packet compared with what its receiver knew.
 pub type Reaction =
-  | learned  // It had a better ballot or phase, or new bits.
+  | learned  // It had a better ballot or phase, or bits that were still needed.
   | nothing_new
   | sender_behind  // The receiver has something that the sender lacks.
   | sender_ahead   // It was about a change that the receiver hasn't reached.
@@ -93,10 +93,10 @@ pub fn Sensor.hear(edit self, packet: Packet) -> Reaction {
     return if @held.phase == :beacon { :nothing_new } else { :sender_behind }
   }
 
-  known = @held.voters.count
+  known = @held.evidence()
   if @held.merge(packet) {
-    if @held.voters.count > known { return :learned }
-    return if packet.voters.count < known { :sender_behind } else { :nothing_new }
+    if @held.evidence() > known { return :learned }
+    return if packet.evidence() < known { :sender_behind } else { :nothing_new }
   }
 
   // A certificate gets no vote, since it may be for a ballot that this sensor promised to refuse.

@@ -91,3 +91,11 @@ test "a sensor takes the changes in order" {
   expect sensor.hear(second) == :learned and sensor.tally() == :decided
   expect sensor.decisions.map(decision => decision.channel) == [15, 20]
 }
+
+test "bits beyond a majority are merged, but aren't news" {
+  var sensor = Sensor(2, 5)
+  expect sensor.hear(packet_of(:prepare, ballot(1, 0), 15, [0, 1])) == :learned
+  expect sensor.hear(packet_of(:prepare, ballot(1, 0), 15, [0, 1, 3])) == :nothing_new
+  expect sensor.hear(packet_of(:prepare, ballot(1, 0), 15, [0, 4])) == :sender_behind
+  expect sensor.held.voters.count == 5
+}
