@@ -12,9 +12,9 @@ const repeats = 3
 // Even a sensor with no news speaks now and then, which restarts a flood that has died out.
 const idle_chance = 0.03
 
-// How many slots without news a proposer puts up with. This grows with each round, so that rivals
+// How many slots without news a proposer puts up with. This doubles with each round, so that rivals
 // end up leaving each other time to finish, however slow the field is.
-const patience_per_round = 60
+const first_patience = 60
 const retry_chance = 0.1
 
 pub type Pacer { repeats_left: Size = 0, debt: Debt? = none, quiet_slots: Size = 0 }
@@ -76,5 +76,5 @@ pub fn Pacer.next_slot(edit self, current: Change, edit rng: Rng) -> Change? {
 // For a sensor that has a channel to propose. It starts at once unless a ballot is under way.
 pub fn Pacer.should_propose(self, promised: Ballot, edit rng: Rng) -> Bool {
   if promised == no_ballot { return true }
-  @quiet_slots > patience_per_round * promised.round and rng.chance(retry_chance)
+  @quiet_slots > first_patience * 2.pow(promised.round - 1) and rng.chance(retry_chance)
 }

@@ -32,13 +32,15 @@ test "the neighbor that is furthest behind gets its certificate three times" {
   expect pacer.run(1000)[..4] == [2, 2, 2, 5]
 }
 
-test "a proposer waits longer in each round, and news restarts its wait" {
+test "a proposer waits twice as long in each round, and news restarts its wait" {
   var pacer = Pacer(), rng = random.new(1)
   expect pacer.should_propose(no_ballot, edit rng)
   _ = pacer.run(60)
   expect not pacer.would_retry(1)
   _ = pacer.run(1)
   expect pacer.would_retry(1) and not pacer.would_retry(2)
+  _ = pacer.run(179)
+  expect pacer.would_retry(2) and not pacer.would_retry(3)
   pacer.note_packet(:learned, heard: 5, current: 5)
   expect not pacer.would_retry(1)
 }

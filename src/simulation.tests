@@ -87,3 +87,18 @@ test "in a slot, a sensor sends or receives one packet at most, and none while i
 test "a proposer that resets before its patience can run out still gets a decision" {
   expect finish(Scenario { ..calm(3, 1), reset_chance: 0.1, seed: each(1..20) }).is_settled()
 }
+
+test "a rival takes over when the leading proposer goes down for good" {
+  var simulation = Simulation(Scenario { ..calm(5, 5), contests: [contest([(0, 15), (24, 20)])] })
+  while simulation.network.sensors[23].promised().proposer != 24 {
+    simulation.step((_, _) => {})
+  }
+
+  simulation.power[24] = :dead
+  while not simulation.is_over() {
+    simulation.step((_, _) => {})
+  }
+
+  expect simulation.is_settled() and simulation.channels()[0] == [15]
+  expect simulation.network.sensors[0].decisions[0].ballot.round == 2
+}
