@@ -18,7 +18,7 @@ pub data Scenario {
   reset_chance: Chance,  // For each sensor, in each slot.
   downtime: Positive,    // How many slots a reset takes.
   max_slots: Positive,
-  seed: i128,
+  seed: Int,
 }
 
 pub fn Scenario.wish(self, id: SensorId, change: Change) -> Channel? {

@@ -8,7 +8,7 @@ import ./scenario { Scenario }
 pub type Survey { trials: List<Trial> }
 
 type Trial {
-  seed: i128,
+  seed: Int,
   is_settled: Bool,
   slots: Size,
   ballots: Int,
@@ -17,9 +17,9 @@ type Trial {
   resets: Size,
 }
 
-// The seeds count up from the scenario's, so that any run can be repeated alone.
+// The seeds count up from the scenario's and wrap around, so that --seed can repeat any run alone.
 pub fn Survey.of(scenario: Scenario, runs: Positive) -> Survey {
-  seeds = List.filled_by(runs, run => scenario.seed + run)
+  seeds = List.filled_by(runs, run => scenario.seed +% run)
   Survey { trials: cores.map(seeds, seed => Trial.of(Scenario { ..scenario, seed })) }
 }
 

@@ -32,3 +32,8 @@ test "the summary covers every run, and names one that didn't settle" {
     2 of 3 runs settled. The first that didn't has --seed 2.
     """
 }
+
+test "seeds stay within what --seed accepts" {
+  survey = Survey.of(Scenario { ..calm(1, 1), seed: Int.max_value() }, 2)
+  expect survey.trials[1].seed == Int.min_value()
+}
