@@ -9,8 +9,8 @@ const page_width = 80
 const gutter = "    "
 
 pub const legend = """
-  a3  promises for a ballot of the change's first rival (a, b, ...), from 3 tenths of the members
-  A3  the same for acceptances. A + in place of the digit is a majority
+  b3  holds promises from 3 tenths of the members, for the second rival (a, b, ...)
+  B3  the same for acceptances    b+  a majority
   ##  decided    .  holds no votes    --  resetting    ><  dead
 
   """

@@ -18,7 +18,7 @@ pub fn describe(scenario: Scenario, record: Record, map_count: Size) -> Text {
 
 fn introduction(scenario: Scenario, record: Record) -> Text {
   field = scenario.field
-  "{field.members().with_noun("sensor", "sensors")} on a {field.columns} by {field.rows} field, "
+  "{field.members().with_noun("sensor", "sensors")} in a field of {field.columns} by {field.rows}, "
     + "with {record.mean_neighbors.to_fixed(1)} neighbors on average. "
     + "A majority is {(field.members() / 2 + 1).with_commas()}.\n"
 }

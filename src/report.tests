@@ -4,7 +4,7 @@ fn story(scenario: Scenario) -> Text { describe(scenario, Record.of(scenario), m
 
 test "a lone sensor is its own majority" {
   expect story(calm(1, 1)).lines()[..6] == [
-    "1 sensor on a 1 by 1 field, with 0.0 neighbors on average. A majority is 1.",
+    "1 sensor in a field of 1 by 1, with 0.0 neighbors on average. A majority is 1.",
     "",
     "Change 0: channel 15, decided by 1 of 1",
     "  slot    1  sensor 0 starts ballot 1.0 for channel 15",
