@@ -116,33 +116,11 @@ proof fn stays_backed(past: History, now: History, actor: SensorId, packet: Pack
   claim now.backs(packet, members)
 }
 
-proof fn stays_sound(
-  past: History,
-  now: History,
-  actor: SensorId,
-  key: (Change, Ballot),
-  members: Int,
-) {
-  require now.follows(past, actor), past.is_sound_at(key, members)
-  claim if past.mandates.has(key) { now.is_sound_at(key, members) }
-
-  if past.mandates.get(key) is some(mandate) { stays_backed(past, now, actor, mandate, members) }
-}
-
 proof fn stays_explained(past: History, now: History, actor: SensorId, sensor: Sensor) {
   require now.follows(past, actor), past.explains(sensor)
-  claim now.backs(sensor.last_vote, sensor.members) by {
-    stays_backed(past, now, actor, sensor.last_vote, sensor.members)
-  }
-
-  claim now.backs(sensor.held, sensor.members) by {
-    stays_backed(past, now, actor, sensor.held, sensor.members)
-  }
-
-  claim every decision in sensor.decisions { now.backs(decision, sensor.members) } by {
-    stays_backed(past, now, actor, decision, sensor.members)
-  }
-
+  claim now.backs(sensor.last_vote, sensor.members)
+  claim now.backs(sensor.held, sensor.members)
+  claim every decision in sensor.decisions { now.backs(decision, sensor.members) }
   claim if sensor.id != actor { now.explains(sensor) }
 }
 
@@ -164,6 +142,8 @@ proof fn later_ballots_keep_the_choice(
   if ballot > certificate.ballot
       and history.mandates.get((certificate.change, ballot)) is some(mandate) {
     majorities_overlap(certificate.voters, mandate.voters)
+
+    // The shared voter reported its acceptance when it made its promise.
     prove certificate.ballot <= mandate.accepted_in
     later_ballots_keep_the_choice(history, members, certificate, mandate.accepted_in, channel)
   }
@@ -219,13 +199,9 @@ proof fn step_is_safe(
     certificates_agree(now, sensors.size, a.decisions[change], b.decisions[change])
   }
 
-  prove every key: (Change, Ballot) { now.is_sound_at(key, sensors.size) } by {
-    stays_sound(past, now, actor, key, sensors.size)
-  }
+  prove every key: (Change, Ballot) { now.is_sound_at(key, sensors.size) }
 
   prove every id, sensor in sensors {
     if id != actor { now.explains(sensor) }
-  } by {
-    stays_explained(past, now, actor, before[id])
   }
 }

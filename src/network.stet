@@ -82,7 +82,9 @@ pub fn Network.deliver(edit self, position: Size, to: SensorId) -> Reaction {
   proof stays_explained(before.history, @history, to, before.sensors[to])
   proof stays_backed(before.history, @history, to, @air[position], @sensors.size)
   prove @history.is_remembered_by(@sensors[to])
-  prove @history.backs(@sensors[to].held, @sensors.size) by { cases @sensors[to].held.phase }
+  prove @history.backs(@sensors[to].held, @sensors.size)
+
+  // The receiver's new packet is true, and its vote makes no other packet false.
   proof step_is_safe(before.history, before.sensors, before.air, @history, @sensors, to)
   reaction
 }

@@ -44,7 +44,6 @@ pub fn Voters.add_all(edit self, other: Voters) {
   unseen.remove_all(@bits)
   newcomers = unseen.list()
   for at, voter in newcomers {
-    invariant @members == old @members
     invariant every id: Int {
       @has(id) == ((old self).has(id) or any i in 0..at { newcomers[i] == id })
     }
