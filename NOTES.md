@@ -5,7 +5,7 @@
   the neighbors that hadn't, so votes stay on a fixed control channel, and a decision is only recorded.
 - **What is in a setting?** SPEC.md names only the channel, so a setting is a channel number.
 - **What survives a reset?** Paxos is unsafe if a voter forgets its votes. So a sensor keeps its
-  promise, its acceptance and its decisions in flash, and loses the rest. Flash writes never tear.
+  last vote, its acceptance and its decisions in flash, and loses the rest. Flash writes never tear.
 
 ## Rules that must always hold
 1. Voter bits from different changes, ballots or phases are never merged.
@@ -14,3 +14,22 @@
 4. A sensor is never counted as accepting a ballot that it didn't accept.
 5. A decided setting is one that some sensor proposed for that change.
 6. A sensor never forgets or alters a decision, even when it resets.
+
+## Other rules
+- The membership is fixed. Dead and resetting sensors still count toward it.
+- A ballot is written ROUND.PROPOSER. The higher round wins, and then the higher sensor number.
+- A packet with a majority of acceptances outranks all others, even those of higher ballots.
+- Only a ballot's proposer moves it from promises to acceptances, but any sensor may decide first.
+- Changes are numbered from 0, and each sensor decides them in order. One that has missed some gets
+  each one's majority of acceptances from a neighbor.
+- A sensor that hasn't voted on its current change sends a beacon, which has no bits set.
+- A proposer starts as soon as it has decided the change before. It keeps its proposal through a
+  reset. A proposal that loses is dropped, and isn't tried for the next change.
+- A proposer starts a higher ballot after about 60 slots without news. The wait doubles each round.
+- If all of a change's proposers are dead, it stays undecided, and so do the changes after it.
+- A listener gets the strongest signal if it's audible and beats all the others together by more than
+  the capture margin. Identical packets collide like any others.
+- A link fades alike in both directions. Beyond twice the range, a signal has no effect.
+- The seed also moves each sensor up to a quarter of a step from its grid point, along each axis.
+- A field with no living sensor never settles. The figures of `--runs` include unsettled runs.
+- On a map, rivals are lettered in the order given, and the letters start again after z.

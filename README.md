@@ -1,3 +1,77 @@
 # Votes Carried by Floods
 
-Wildlife sensors agree on a radio channel by running Paxos inside merged radio floods.
+Wildlife sensors agree on a new radio channel, although each hears only a few neighbors. They run
+Paxos with no routing: a packet holds a ballot, a channel and one bit per voter, and whoever hears it
+merges it with a compatible one or drops it as outranked. `floods` simulates a field of them slot by
+slot, with collisions, fading links and resets, and shows how evidence of a majority spreads.
+
+## Running it
+
+    stet build -o tmp/floods
+    tmp/floods                                    # 96 sensors, with rivals in opposite corners
+    tmp/floods 0:15,50:20,95:25 40:26             # two changes, each a list of SENSOR:CHANNEL
+    tmp/floods --columns 4 --rows 1 --dead 2 --dead 3   # half is not a majority
+    tmp/floods --columns 3 --rows 1 --trace       # every packet, with its bitmap
+    tmp/floods --fading 8 --resets 0.02 --runs 100      # how it goes over 100 seeds
+    tmp/floods --help
+
+It exits with 0 if the field *settled*, which means that every living sensor decided every change.
+It exits with 1 if the slots ran out first, and with 2 for a wrong command line. A field of 10,000
+sensors takes about 20 seconds and 50 MB.
+
+    $ tmp/floods --columns 6 --rows 4
+    24 sensors in a field of 6 by 4, with 5.3 neighbors on average. A majority is 13.
+
+    Change 0: channel 20, decided by 24 of 24
+      slot    1  sensor 0 starts ballot 1.0 for channel 15
+      slot    1  sensor 23 starts ballot 1.23 for channel 20
+      slot   31  sensor 23 has a majority of promises for 1.23, and offers channel 20
+      slot   54  sensor 12 decides channel 20 on 13 acceptances of 1.23
+      slot   73  sensor 21 decides channel 20 on 16 acceptances of 1.23
+
+      slot 12              slot 24              slot 36
+      b2 b2 b2 b2 b2 b2    b4 b4 b4 b4 b5 b5    b+ b+ b+ b+ b+ b+
+      a1 a1 b2 b2 b1 b2    b4 b+ b+ b4 b5 b5    b+ b+ b+ -- b+ b+
+      a2 b2 b2 b2 b1 b2    b+ b+ b+ b2 b2 b5    b+ b+ b+ b+ b+ b+
+      b2 b2 b2 b2 b1 b1    b+ b+ b+ b2 b2 b3    b+ b+ b+ b+ b3 B0
+
+      slot 48              slot 60              slot 73
+      b+ B3 B2 B2 B2 B2    ## ## B3 ## B4 B4    ## ## ## ## ## ##
+      B3 B2 B3 B2 B2 B2    ## ## ## B4 B4 B4    ## ## ## ## ## ##
+      B3 B2 B2 B2 B1 B2    ## ## B3 B4 B4 B4    ## ## ## ## ## ##
+      B2 B2 B2 B2 B2 B1    ## ## B3 B4 B4 B4    ## ## ## ## ## ##
+
+    b3  holds promises from 3 tenths of the members, for the second rival (a, b, ...)
+    B3  the same for acceptances    b+  a majority
+    ##  decided    .  holds no votes    --  resetting    ><  dead
+
+    Settled in 73 slots: 334 packets sent, 677 receptions, 211 collisions, 1 reset.
+
+## What's proved
+
+These hold for any number of sensors, however packets are lost, repeated, delayed or reordered, and
+whoever proposes or resets at any time. They assume that every sensor follows the rules, that
+packets arrive intact or not at all, and that flash survives a reset.
+
+- Voter bits from different changes, ballots or phases are never merged.
+- A sensor decides only on seeing acceptance bits from more than half of the full membership.
+- No two sensors decide different channels for the same change.
+- Each bit behind a decision stands for a sensor that really accepted that ballot.
+- A decided channel is one that some sensor proposed for that change.
+- No decision is ever forgotten or altered.
+
+The proofs are about the code that the simulator runs, and not about a separate model.
+
+## What's only tested
+
+That the field ever decides, and how fast: retries, taking over from a lost proposer and catching up.
+So are the radio model, the simulator's slots, reading the command line, and all that's printed.
+
+## Where things are in src/
+
+| Part | Files |
+|-|-|
+| A sensor's rules | voters, packet, sensor, and pacer for when to speak |
+| All the sensors, and why they agree | network has the claims, and agreement their proof |
+| The simulator | scenario, radio, simulation, record |
+| The command | main, options, report, maps, slot_log, survey |
