@@ -33,3 +33,4 @@
 - The seed also moves each sensor up to a quarter of a step from its grid point, along each axis.
 - A field with no living sensor never settles. The figures of `--runs` include unsettled runs.
 - On a map, rivals are lettered in the order given, and the letters start again after z.
+- The field's size has no limit. Memory grows with its square, and running out exits with 102.
