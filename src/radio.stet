@@ -33,11 +33,7 @@ pub type Reception = silence | collision | heard(sender: SensorId)
 pub type Radio { field: Field, links: List<Link>, neighbors: List<List<Neighbor>>, rng: Rng }
 
 pub fn Radio.new(field: Field, take rng: Rng) -> Radio {
-  var places = List<(F64, F64)>()
-  for id in 0..field.members() {
-    places.push((displaced(id % field.columns, edit rng), displaced(id / field.columns, edit rng)))
-  }
-
+  places = scatter(field, edit rng)
   reach = horizon * field.range
   var links = List<Link>(), neighbors = List.filled(places.size, List<Neighbor>())
   for a, here in places {
@@ -55,6 +51,16 @@ pub fn Radio.new(field: Field, take rng: Rng) -> Radio {
   }
 
   Radio { field, links, neighbors, rng }
+}
+
+// Where each sensor stands, as (x, y).
+fn scatter(field: Field, edit rng: Rng) -> List<(F64, F64)> {
+  var places = List<(F64, F64)>()
+  for id in 0..field.members() {
+    places.push((displaced(id % field.columns, edit rng), displaced(id / field.columns, edit rng)))
+  }
+
+  places
 }
 
 fn displaced(grid_line: Int, edit rng: Rng) -> F64 {

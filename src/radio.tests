@@ -49,3 +49,116 @@ test "a fading link drops out in bursts" {
 
   expect outages > 50 and lost > 4 * outages
 }
+
+test "sensors stand up to a quarter of a step from their grid points, row by row" {
+  var rng = random.new(1)
+  places = scatter(Field { columns: 30, rows: 20, range: 1.6, fading: 0.0, capture: 3.0 }, edit rng)
+  across = List.filled_by(600, id => places[id].0 - F64(id % 30))
+  down = List.filled_by(600, id => places[id].1 - F64(id / 30))
+  for offsets in [across, down] {
+    expect offsets.all(offset => offset.abs() <= 0.25)
+    expect offsets.any(offset => offset < -0.24) and offsets.any(offset => offset > 0.24)
+  }
+
+  expect mean_product(across, down).abs() < 0.003
+}
+
+fn mean_product(xs: [F64], ys: [F64]) -> F64 {
+  List.filled_by(xs.size, at => xs[at] * ys[at]).sum() / F64(xs.size)
+}
+
+// Each bound is several standard errors wide, for the 12,000 links or so of this field.
+test "fades are independent, keep a deviation of 1, and last about 20 slots" {
+  field = Field { columns: 30, rows: 30, range: 1.6, fading: 4.0, capture: 3.0 }
+  var radio = Radio(field, random.new(1))
+  first = radio.links.map(link => link.fade)
+  for _ in 0..20 { radio.advance() }
+  last = radio.links.map(link => link.fade)
+  for fades in [first, last] {
+    expect (fades.sum() / F64(fades.size)).abs() < 0.04
+    expect 0.95 < mean_product(fades, fades) < 1.05
+    expect mean_product(fades[1..], fades).abs() < 0.04
+  }
+
+  // After 20 slots, about 1/e of a fade is left.
+  expect 0.32 < mean_product(first, last) < 0.40
+}
+
+// The radio as NOTES.md describes it, with no lists of neighbors, and with plain powers in place of
+// decibels. It takes only the places and the fades from the real one.
+type PlainRadio { field: Field, places: List<(F64, F64)> }
+
+fn PlainRadio.distance(self, a: SensorId, b: SensorId) -> F64 {
+  ((@places[a].0 - @places[b].0).powi(2) + (@places[a].1 - @places[b].1).powi(2)).sqrt()
+}
+
+fn PlainRadio.pairs_within(self, limit: F64) -> Int {
+  var pairs = 0
+  for a in 0..@places.size {
+    for b in 0..a {
+      if @distance(a, b) <= limit { pairs += 1 }
+    }
+  }
+
+  pairs
+}
+
+// A power of 1 is just audible.
+fn PlainRadio.power(self, real: Radio, sender: SensorId, listener: SensorId) -> F64 {
+  distance = @distance(sender, listener)
+  if distance > 2.0 * @field.range { return 0.0 }
+  neighbor = real.neighbors[min(sender, listener)].first_where(n => n.id == max(sender, listener))
+    else panic("sensors within twice the range have a link")
+  (@field.range / distance).powi(4)
+    * 10.0.pow(real.links[neighbor.link].fade * @field.fading / 10.0)
+}
+
+fn PlainRadio.listen(self, real: Radio, listener: SensorId, senders: [SensorId]) -> Reception {
+  if senders.has(listener) { return :silence }
+  powers = senders.map(sender => @power(real, sender, listener))
+  for at, power in powers {
+    others = powers[..at].sum() + powers[at + 1..].sum()
+    if power >= 1.0 and power > others * 10.0.pow(@field.capture / 10.0) {
+      return :heard(senders[at])
+    }
+  }
+
+  if powers.any(power => power >= 1.0) { :collision } else { :silence }
+}
+
+fn both_radios(field: Field, seed: Int) -> (Radio, PlainRadio) {
+  var rng = random.new(seed)
+  (Radio(field, random.new(seed)), PlainRadio { field, places: scatter(field, edit rng) })
+}
+
+test "links join the sensors within twice the range, and neighbors are those within it" {
+  (columns, rows) = each((1, 1), (1, 40), (40, 1), (9, 12))
+  range = each(0.4, 0.8, 1.3, 1.6, 2.9)
+  (real, plain) = both_radios(Field { columns, rows, range, fading: 4.0, capture: 3.0 }, seed: 1)
+  expect real.links.size == plain.pairs_within(2.0 * range)
+  expect real.mean_neighbors() == F64(2 * plain.pairs_within(range)) / F64(columns * rows)
+}
+
+test "every listener gets what a plain model of the radio says" {
+  field = Field {
+    columns: 5,
+    rows: 7,
+    range: each(0.9, 1.6, 2.5),
+    fading: each(0.0, 4.0, 12.0),
+    capture: each(0.0, 3.0, 10.0),
+  }
+
+  radios = both_radios(field, seed: 2)
+  var real = radios.0, rng = random.new(3), outcomes = List<Reception>()
+  for slot in 0..40 {
+    real.advance()
+    senders = rng.sample(List.filled_by(35, id => SensorId(id)), slot % 20)
+    for listener in 0..35 {
+      outcome = real.listen(listener, id => senders.has(id))
+      expect outcome == radios.1.listen(real, listener, senders)
+      outcomes.push(outcome)
+    }
+  }
+
+  expect outcomes.has(:collision) and outcomes.any(outcome => outcome is :heard(_))
+}
