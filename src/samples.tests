@@ -29,3 +29,16 @@ pub fn calm(columns: Positive, rows: Positive) -> Scenario {
     seed: 1,
   }
 }
+
+// Rivals contest two changes, through deep fades and frequent resets, and sensor 6 is dead.
+pub fn stormy(seed: Int) -> Scenario {
+  Scenario {
+    field: Field { columns: 4, rows: 3, range: 1.6, fading: 8.0, capture: 3.0 },
+    contests: [contest([(0, 11), (11, 12)]), contest([(3, 13), (5, 14), (8, 15)])],
+    dead: [6],
+    reset_chance: 0.02,
+    downtime: 7,
+    max_slots: 5000,
+    seed,
+  }
+}

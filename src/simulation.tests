@@ -1,6 +1,7 @@
 import ./packet { Channel }
-import ./radio { Field }
-import ./samples { calm, contest }
+import ./radio { Field, Reception }
+import ./samples { calm, contest, stormy }
+import ./sensor { Sensor }
 
 fn finish(scenario: Scenario) -> Simulation {
   var simulation = Simulation(scenario)
@@ -101,4 +102,154 @@ test "a rival takes over when the leading proposer goes down for good" {
 
   expect simulation.is_settled() and simulation.channels()[0] == [15]
   expect simulation.network.sensors[0].decisions[0].ballot.round == 2
+}
+
+test "a reset loses the merged bits and the pacer, and nothing that's in flash" {
+  var simulation = Simulation(stormy(each(1..6))), lost_bits = 0, lost_pacers = 0
+  while not simulation.is_over() {
+    before = copy simulation
+    simulation.step((_, _) => {})
+    for id, sensor in simulation.network.sensors {
+      if simulation.power[id] is not :restarting(_) { continue }
+      was = before.network.sensors[id]
+      expect sensor.held == was.last_vote and simulation.pacers[id] == Pacer()
+      expect sensor.last_vote == was.last_vote and sensor.decisions == was.decisions
+      expect sensor.accepted_in == was.accepted_in
+      expect sensor.accepted_channel == was.accepted_channel
+      if was.held.voters.count > sensor.held.voters.count { lost_bits += 1 }
+      if before.pacers[id] != Pacer() { lost_pacers += 1 }
+    }
+  }
+
+  expect lost_bits > 0 and lost_pacers > 0
+}
+
+test "a reset takes exactly the downtime" {
+  downtime = each(1, 2, 25)
+  var simulation = Simulation(Scenario { ..calm(1, 1), reset_chance: 1.0, downtime })
+  var proposed_in = List<Int>()
+  for slot in 1..40 {
+    simulation.step((_, event) => if event is :proposed(_) { proposed_in.push(slot) })
+    simulation.scenario.reset_chance = 0.0
+  }
+
+  expect proposed_in == [1 + downtime]
+}
+
+test "each running sensor resets at the given rate, and a dead one never does" {
+  (reset_chance, least, most) = each((0.0, 0, 0), (0.05, 160, 240), (1.0, 4000, 4000))
+  var simulation = Simulation(Scenario { ..calm(3, 1), dead: [1], reset_chance, downtime: 1 })
+  var resets = [0, 0, 0]
+  for _ in 0..4000 {
+    simulation.step((id, event) => if event is :reset { resets[id] += 1 })
+  }
+
+  expect least <= resets[0] <= most and resets[1] == 0 and least <= resets[2] <= most
+}
+
+test "the seed decides the resets, as well as the radio" {
+  powers = [1, 2].map(seed => {
+    var simulation = Simulation(Scenario { ..calm(8, 8), reset_chance: 0.5, seed })
+    simulation.step((_, _) => {})
+    simulation.power
+  })
+
+  expect powers[0] != powers[1]
+}
+
+test "in each slot the links fade on, and running sensors get just what the radio gives them" {
+  scenario = stormy(each(1..6))
+  var simulation = Simulation(scenario)
+  var radio = Radio(scenario.field, random.stream(scenario.seed, 0))
+  while not simulation.is_over() {
+    var senders = List<SensorId>(), receptions = List.filled(12, Reception.silence)
+    simulation.step((id, event) => {
+      if event is :sent(_) { senders.push(id) }
+      if event is :collision { receptions[id] = :collision }
+      if event is :heard(sender, _) { receptions[id] = :heard(sender) }
+    })
+
+    radio.advance()
+    for id, reception in receptions {
+      if simulation.power[id] == :on {
+        expect reception == radio.listen(id, other => senders.has(other))
+      } else {
+        expect reception == :silence and not senders.has(id)
+      }
+    }
+
+    expect simulation.network.air.size == senders.size
+  }
+}
+
+// A sensor and its pacer outside the simulation, which do only what its events report.
+type Twin { sensor: Sensor, pacer: Pacer, paced_slot: Int = 0 }
+
+// Gives the pacer its one turn in this slot, with dice that make it choose as the real one did.
+fn Twin.pace(edit self, slot: Int, choice: Change?) {
+  if @paced_slot == slot { return }
+  @paced_slot = slot
+  var rng = random.new(slot)
+  for _ in 0..2000 {
+    var pacer = copy @pacer
+    if pacer.next_slot(@sensor.change(), edit rng) == choice {
+      @pacer = pacer
+      return
+    }
+  }
+
+  panic("the pacer can't have made this choice")
+}
+
+fn Twin.follow(edit self, event: Event, scenario: Scenario, on_air: Map<SensorId, Packet>) {
+  change = @sensor.change()
+  match event {
+    :reset => {
+      @sensor.reset()
+      @pacer = Pacer()
+    }
+    :proposed(packet) => {
+      rival = scenario.contests[change].rivals.first_where(rival => rival.sensor == @sensor.id)
+      @sensor.propose(rival?.channel else panic("only a change's rivals propose"))
+      @pacer.note_news()
+      expect packet == @sensor.held
+    }
+    :sent(packet) => expect packet == @sensor.packet_for(packet.change)
+    :collision => {}
+    :heard(sender, reaction) => {
+      packet = on_air.get(sender) else panic("only a sender can be heard")
+      expect reaction == @sensor.hear(packet)
+      @pacer.note_packet(reaction, packet.change, change)
+    }
+    :opened_acceptance(packet) => {
+      expect @sensor.tally() == :opened_acceptance and packet == @sensor.held
+      @pacer.note_news()
+    }
+    :decided(packet) => {
+      expect @sensor.tally() == :decided and packet == @sensor.decisions[change]
+      @pacer.note_decision(change)
+    }
+  }
+}
+
+test "the events tell all that happens to each sensor and its pacer" {
+  scenario = stormy(each(1..6))
+  var simulation = Simulation(scenario)
+  var twins = List.filled_by(12, id => Twin { sensor: Sensor(id, 12), pacer: Pacer() })
+  while not simulation.is_over() {
+    slot = simulation.slot + 1
+    var on_air = Map<SensorId, Packet>()
+    simulation.step((id, event) => {
+      if event is :sent(packet) { on_air[id] = packet }
+      if event is not :reset | :proposed(_) { twins[id].pace(slot, on_air.get(id)?.change) }
+      twins[id].follow(event, scenario, on_air)
+    })
+
+    for id, edit twin in twins {
+      if simulation.power[id] == :on { twin.pace(slot, none) }
+      expect twin.sensor == simulation.network.sensors[id] and twin.pacer == simulation.pacers[id]
+    }
+  }
+
+  expect simulation.is_settled()
 }
