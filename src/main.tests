@@ -1,5 +1,6 @@
 // These tests run the real main on a simulated machine.
 import server/scenarios { run_command }
+import ./samples { stormy }
 
 fn with_tool(scene: fn()) { scenarios.run(main, autostart: false, scene) }
 
@@ -71,5 +72,21 @@ test "a survey exits with 1 unless every run settles" with scenarios {
     run = run_command("--columns 2 --rows 2 --runs 5")
     expect run.exit_code == 0 and run.stdout.ends_with("5 of 5 runs settled.\n")
     expect run_command("--columns 2 --rows 2 --runs 5 --slots 2").exit_code == 1
+  })
+}
+
+const stormy_arguments = "--columns 4 --rows 3 --fading 8 --resets 0.02 --downtime 7 --dead 6 "
+  + "--seed 5 0:11,11:12 3:13,5:14,8:15"
+
+test "a report, a trace and a survey are each of the scenario that was asked for" with scenarios {
+  scenario = stormy(5)
+  story = report.describe(scenario, Record.of(scenario), map_count: 2)
+  summary = Survey.of(scenario, 3).describe()
+  var log = ""
+  _ = slot_log.run(scenario, line => log.add("{line}\n"))
+  with_tool(() => {
+    expect run_command("{stormy_arguments} --maps 2").stdout == "{story}\n"
+    expect run_command("{stormy_arguments} --trace").stdout == log
+    expect run_command("{stormy_arguments} --runs 3").stdout == "{summary}\n"
   })
 }

@@ -1,0 +1,41 @@
+import ./samples { contest }
+
+fn options_of(line: Str) -> Options { cli.parse<Options>("floods", line.words().list()) }
+
+test "each option reaches its own part of the scenario" {
+  options = options_of(
+    "--columns 5 --rows 3 --range 2.5 --fading 6 --capture 1.5 --resets 0.25 --downtime 7 "
+      + "--dead 14 --dead 2 --slots 900 --seed -4 9:11,0:12 13:26"
+  )
+  expect options.scenario() == Scenario {
+    field: Field { columns: 5, rows: 3, range: 2.5, fading: 6.0, capture: 1.5 },
+    contests: [contest([(9, 11), (0, 12)]), contest([(13, 26)])],
+    dead: [14, 2],
+    reset_chance: 0.25,
+    downtime: 7,
+    max_slots: 900,
+    seed: -4,
+  }
+}
+
+test "with no options, links fade and sensors reset" {
+  expect options_of("").scenario() == Scenario {
+    field: Field { columns: 12, rows: 8, range: 1.6, fading: 4.0, capture: 3.0 },
+    contests: [contest([(0, 15), (95, 20)])],
+    dead: [],
+    reset_chance: 0.001,
+    downtime: 10,
+    max_slots: 10_000,
+    seed: 1,
+  }
+}
+
+test "a lone sensor isn't its own rival" {
+  expect options_of("--columns 1 --rows 1").scenario().contests == [contest([(0, 15)])]
+  expect options_of("--columns 2 --rows 1").scenario().contests == [contest([(0, 15), (1, 20)])]
+}
+
+test "a sensor outside the field is refused wherever it's named" {
+  line = each("0:1 2:3,6:4", "--dead 0 --dead 6")
+  expect options_of("--columns 3 --rows 2 {line}").scenario() fails cli.Error { .. }
+}
