@@ -90,3 +90,14 @@ test "a report, a trace and a survey are each of the scenario that was asked for
     expect run_command("{stormy_arguments} --runs 3").stdout == "{summary}\n"
   })
 }
+
+const readme: [u8] = embed "../README.md"
+
+// A change to the radio, the pacing or the order of random draws will need a new sample there.
+test "the run in README.md is what the program prints" with scenarios {
+  with_tool(() => {
+    lines = run_command("--columns 6 --rows 4").stdout.lines()
+    sample = lines.map(line => "    {line}".trim_end() + "\n").join("")
+    expect readme.contains("$ tmp/floods --columns 6 --rows 4\n{sample}\n## ")
+  })
+}

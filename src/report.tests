@@ -1,4 +1,5 @@
-import ./samples { calm }
+import ./record { Step }
+import ./samples { ballot, calm }
 
 fn story(scenario: Scenario) -> Text { describe(scenario, Record.of(scenario), map_count: 0) }
 
@@ -26,4 +27,56 @@ test "a run that decides nothing says so" {
   expect text.contains("Change 0: undecided")
   expect text.contains("sensor 0 starts ballot 2.0 for channel 15")
   expect text.contains("\nNot settled after 5,000 slots")
+}
+
+fn milestone(slot: Size, sensor: Size, step: Step, round: Size) -> Milestone {
+  Milestone { slot, sensor, step, ballot: ballot(round, 3), channel: 20 }
+}
+
+test "the report has each ballot, the first and last decisions in their turn, and the totals" {
+  openings: List<Milestone> = [
+    milestone(1, 3, :proposed, round: 1),
+    milestone(30, 3, :opened_acceptance, round: 1),
+    milestone(95, 3, :proposed, round: 2),
+    milestone(120, 3, :opened_acceptance, round: 2),
+  ]
+  decisions: List<Milestone> = [
+    milestone(54, 7, :decided(6), round: 1),
+    milestone(60, 8, :decided(7), round: 1),
+    milestone(1300, 2, :decided(9), round: 2),
+  ]
+  record = Record {
+    changes: [Progress { openings, decisions }, Progress {}],
+    mean_neighbors: 4.26,
+    slots: 2000,
+    sent: 1500,
+    heard: 3400,
+    collisions: 210,
+    resets: 1,
+  }
+
+  expect describe(calm(5, 2), record, map_count: 0) == """
+    10 sensors in a field of 5 by 2, with 4.3 neighbors on average. A majority is 6.
+
+    Change 0: channel 20, decided by 3 of 10
+      slot    1  sensor 3 starts ballot 1.3 for channel 20
+      slot   30  sensor 3 has a majority of promises for 1.3, and offers channel 20
+      slot   54  sensor 7 decides channel 20 on 6 acceptances of 1.3
+      slot   95  sensor 3 starts ballot 2.3 for channel 20
+      slot  120  sensor 3 has a majority of promises for 2.3, and offers channel 20
+      slot 1300  sensor 2 decides channel 20 on 9 acceptances of 2.3
+
+    Change 1: undecided
+
+    Not settled after 2,000 slots: 1,500 packets sent, 3,400 receptions, 210 collisions, 1 reset.
+    """
+}
+
+test "the timeline gives no decision twice" {
+  first = milestone(54, 7, :decided(6), round: 1)
+  second = milestone(54, 8, :decided(7), round: 1)
+  first_line = "  slot   54  sensor 7 decides channel 20 on 6 acceptances of 1.3\n"
+  second_line = "  slot   54  sensor 8 decides channel 20 on 7 acceptances of 1.3\n"
+  expect timeline(Progress { decisions: [first] }) == first_line
+  expect timeline(Progress { decisions: [first, second] }) == first_line + second_line
 }

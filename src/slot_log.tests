@@ -15,3 +15,10 @@ test "the log follows a change from its proposal to its last decision" {
     line => line.ends_with("decides accept change=0 ballot=1.0 channel=15 voters=11")
   ) == 2
 }
+
+test "each reaction has its own remark" {
+  expect action(:heard(4, :learned)) == "hears 4, who has news"
+  expect action(:heard(4, :nothing_new)) == "hears 4, who has nothing new"
+  expect action(:heard(4, :sender_behind)) == "hears 4, who is behind"
+  expect action(:heard(4, :sender_ahead)) == "hears 4, who is on a later change"
+}

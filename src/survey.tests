@@ -1,4 +1,5 @@
-import ./samples { calm }
+import ./samples { calm, stormy }
+import ./slot_log
 
 test "each trial is the run that its seed gives alone" {
   survey = Survey.of(Scenario { ..calm(3, 3), seed: 7 }, 3)
@@ -36,4 +37,31 @@ test "the summary covers every run, and names one that didn't settle" {
 test "seeds stay within what --seed accepts" {
   survey = Survey.of(Scenario { ..calm(1, 1), seed: Int.max_value() }, 2)
   expect survey.trials[1].seed == Int.min_value()
+}
+
+test "a trial's figures are those of its run's trace, settled or not" {
+  scenario = Scenario { ..stormy(each(1..6)), max_slots: each(20, 5000) }
+  var log = ""
+  is_settled = slot_log.run(scenario, line => log.add("{line}\n"))
+  expect Trial.of(scenario) == Trial {
+    seed: scenario.seed,
+    is_settled,
+    slots: Record.of(scenario).slots,
+    ballots: log.count(" proposes "),
+    sent: log.count(" sends "),
+    collisions: log.count(" hears a collision"),
+    resets: log.count(" resets"),
+  }
+
+  expect is_settled == (scenario.max_slots == 5000)
+}
+
+test "of two middle values, the median is the lower" {
+  expect spread("slots", [40, 10, 30, 20]) == ["slots", "10", "20", "40"]
+  expect spread("slots", [7]) == ["slots", "7", "7", "7"]
+}
+
+test "of several runs that didn't settle, the summary names the first" {
+  survey = Survey.of(Scenario { ..calm(2, 1), max_slots: 1, seed: 7 }, 3)
+  expect survey.describe().ends_with("\n0 of 3 runs settled. The first that didn't has --seed 7.")
 }
