@@ -39,7 +39,7 @@ test "a field that can't settle exits with 1" with scenarios {
 
 test "a wrong command line exits with 2, and says why" with scenarios {
   (arguments, reason) = each(
-    ("96:15", "there's no sensor 96"),
+    ("96:15", "there's no sensor 96: they're numbered from 0 to 95"),
     ("--dead 96", "there's no sensor 96"),
     ("15", "must be SENSOR:CHANNEL"),
     ("0:15,", "must be SENSOR:CHANNEL"),

@@ -1,4 +1,7 @@
+import ./packet { Channel, Packet }
+import ./record { Milestone }
 import ./samples { ballot, calm, contest, packet_of }
+import ./voters { SensorId, Voters }
 
 test "a mark shows whose ballot a sensor holds, its phase and its share of the votes" {
   rivals = contest([(4, 15), (0, 20)])
@@ -37,4 +40,38 @@ test "maps wrap to fit the page" {
   page = draw(scenario, Record.of(scenario), 9)[0]
   expect page.count("slot") == 9
   expect page.lines().all(line => line.size <= 80)
+}
+
+test "a share is rounded down to tenths, and the letters start again after z" {
+  rivals = contest(List.filled_by(28, id => (SensorId(id), Channel(15))))
+  (proposer, letter) = each((25, "z"), (26, "a"), (27, "b"))
+  (votes, share) = each((9, "0"), (10, "1"), (49, "4"), (50, "5"), (51, "+"))
+  var voters = Voters(100), sensor = Sensor(0, 100)
+  for id in 0..votes { voters.add(id) }
+  _ = sensor.hear(Packet { ..packet_of(:prepare, ballot(1, proposer), 15, []), voters })
+  expect mark(sensor, :on, 0, rivals) == "{letter}{share}"
+}
+
+fn milestones_at(slots: [Size]) -> List<Milestone> {
+  slots.map(slot => Milestone {
+    slot,
+    sensor: 0,
+    step: :proposed,
+    ballot: ballot(1, 0),
+    channel: 15,
+  })
+}
+
+test "maps are spread from the first ballot to the last decision, or else to the end of the run" {
+  record = Record { changes: [], mean_neighbors: 0.0, slots: 100 }
+  openings = milestones_at([11, 25])
+  expect moments(Progress { openings, decisions: milestones_at([30, 40]) }, record, 3)
+    == [20, 30, 40]
+  expect moments(Progress { openings }, record, 3) == [40, 70, 100]
+}
+
+test "each map is of its own slot and change" {
+  scenario = Scenario { ..calm(1, 1), contests: [contest([(0, 15)]), contest([(0, 20)])] }
+  expect draw(scenario, Record.of(scenario), 6)
+    == ["\n  slot 1    slot 2\n  A+        ##\n", "\n  slot 3    slot 4\n  A+        ##\n"]
 }

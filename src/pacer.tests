@@ -44,3 +44,62 @@ test "a proposer waits twice as long in each round, and news restarts its wait" 
   pacer.note_packet(:learned, heard: 5, current: 5)
   expect not pacer.would_retry(1)
 }
+
+// How many packets the pacer sends before it goes back to being idle.
+fn Pacer.burst(edit self) -> Int {
+  var rng = random.new(1), sent = 0
+  for _ in 0..1000 {
+    if @repeats_left == 0 and @debt is none { return sent }
+    if @next_slot(5, edit rng) is not none { sent += 1 }
+  }
+
+  panic("the pacer never went idle")
+}
+
+test "news is sent three times, and a neighbor that's out of step gets one answer" {
+  (reaction, heard, packets) = each(
+    (Reaction.learned, 5, 3),
+    (Reaction.nothing_new, 5, 0),
+    (Reaction.sender_behind, 5, 1),
+    (Reaction.sender_ahead, 6, 1),
+  )
+  var pacer = Pacer()
+  pacer.note_packet(reaction, heard, current: 5)
+  expect pacer.burst() == packets
+}
+
+test "a decision's certificate is sent three times, in place of the news that led to it" {
+  var pacer = Pacer()
+  pacer.note_news()
+  pacer.note_decision(4)
+  var twin = copy pacer
+  expect pacer.run(1000)[..4] == [4, 4, 4, 5]
+  expect twin.burst() == 3
+}
+
+test "a neighbor that asks again gets three more" {
+  var pacer = Pacer { debt: Debt { change: 2, repeats_left: 1 } }
+  pacer.note_packet(:sender_behind, heard: 2, current: 5)
+  expect pacer.burst() == 3
+}
+
+test "an eager sensor sends in a quarter of the slots, shared evenly between news and a debt" {
+  var rng = random.new(1), choices = List<Change?>()
+  for _ in 0..4000 {
+    var pacer = Pacer { repeats_left: 1, debt: Debt { change: 2 } }
+    choices.push(pacer.next_slot(5, edit rng))
+  }
+
+  expect 420 <= choices.count(choice => choice == 2) <= 580
+  expect 420 <= choices.count(choice => choice == 5) <= 580
+}
+
+test "a proposer's patience ends 60, 120 or 240 slots after the last news" {
+  (round, patience) = each((1, 60), (2, 120), (3, 240))
+  var pacer = Pacer()
+  pacer.note_news()
+  _ = pacer.run(patience)
+  expect not pacer.would_retry(round)
+  _ = pacer.run(1)
+  expect pacer.would_retry(round)
+}

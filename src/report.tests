@@ -1,5 +1,5 @@
 import ./record { Step }
-import ./samples { ballot, calm }
+import ./samples { ballot, calm, contest }
 
 fn story(scenario: Scenario) -> Text { describe(scenario, Record.of(scenario), map_count: 0) }
 
@@ -79,4 +79,14 @@ test "the timeline gives no decision twice" {
   second_line = "  slot   54  sensor 8 decides channel 20 on 7 acceptances of 1.3\n"
   expect timeline(Progress { decisions: [first] }) == first_line
   expect timeline(Progress { decisions: [first, second] }) == first_line + second_line
+}
+
+test "the legend comes with any map, even if another change has none" {
+  scenario = Scenario {
+    ..calm(3, 1),
+    contests: [contest([(0, 15)]), contest([(2, 20)])],
+    dead: [2],
+  }
+
+  expect describe(scenario, Record.of(scenario), map_count: 1).count(maps.legend) == 1
 }

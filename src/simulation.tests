@@ -253,3 +253,25 @@ test "the events tell all that happens to each sensor and its pacer" {
 
   expect simulation.is_settled()
 }
+
+test "a proposer starts as soon as it has decided the change before, even through a reset" {
+  scenario = stormy(each(1..6))
+  var simulation = Simulation(scenario)
+  while not simulation.is_over() {
+    before = copy simulation.network.sensors
+    var proposers = List<SensorId>()
+    simulation.step((id, event) => if event is :proposed(_) { proposers.push(id) })
+    for id, sensor in before {
+      if sensor.held.phase == :beacon and simulation.power[id] == :on {
+        expect proposers.has(id) == (scenario.wish(id, sensor.change()) is not none)
+      }
+    }
+  }
+}
+
+test "a change whose proposers are all dead holds up the changes after it" {
+  contests = [contest([(0, 11)]), contest([(4, 12)]), contest([(0, 13)])]
+  stuck = finish(Scenario { ..calm(5, 1), contests, dead: [4] })
+  expect not stuck.is_settled()
+  expect stuck.channels() == [[11], [11], [11], [11], []]
+}
