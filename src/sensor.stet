@@ -30,6 +30,14 @@ pub type Sensor {
   claim @accepted_in <= @promised()
   claim if @last_vote.phase == :prepare { @accepted_in < @promised() }
   claim if @held.phase == :prepare { @accepted_in < @promised() and @held.ballot == @promised() }
+  claim if @last_vote.phase == :accept { @accepted_in == @promised() }
+
+  // A beacon has no bits set, and only a sensor that hasn't voted sends one.
+  claim if @last_vote.phase == :beacon { @promised() == no_ballot and @last_vote.voters.count == 0 }
+  claim if @held.phase == :beacon { identical(@held, @last_vote) }
+
+  // Short of a certificate, a sensor only passes on the ballot and phase that it last voted in.
+  claim @held.is_certificate() or @held.is_compatible(@last_vote)
 
 // How a packet compared with what its receiver knew.
 pub type Reaction =
@@ -56,6 +64,7 @@ pub fn Sensor.change(self) -> Change { @decisions.size }
 // What this sensor transmits about a change that it has reached.
 pub fn Sensor.packet_for(self, change: Change) -> read Packet {
   require change <= @change()
+  claim identical(result, if change < @decisions.size { @decisions[change] } else { @held })
 
   if change < @change() { @decisions[change] } else { @held }
 }
@@ -63,6 +72,9 @@ pub fn Sensor.packet_for(self, change: Change) -> read Packet {
 // Starts a ballot above all that this sensor has voted in.
 pub fn Sensor.propose(edit self, channel: Channel) {
   claim every id: Int { @held.voters.has(id) == (id == @id) }
+  claim @held.phase == :prepare and @held.ballot > (old self).promised()
+  claim @held.ballot.proposer == @id and identical(@last_vote, @held)
+  claim @held.channel == if @accepted_in == no_ballot { channel } else { @accepted_channel }
 
   ballot = Ballot { round: @promised().round + 1, proposer: @id }
   @vote_for(Packet {
@@ -82,6 +94,22 @@ pub fn Sensor.hear(edit self, packet: Packet) -> Reaction {
     if @held.voters.has(id) and id != @id {
       supplies_bit(old @held, @held, id) or supplies_bit(packet, @held, id)
     }
+  }
+
+  // It drops a packet that's outranked or about another change, and takes up any other.
+  claim if packet.change != @change() or is_outranked(packet, old @held) {
+    identical(self, old self)
+  } else {
+    @held.is_compatible(packet) and every id: Int {
+      if packet.voters.has(id) or supplies_bit(old @held, packet, id) { @held.voters.has(id) }
+    }
+  }
+
+  // It votes in each ballot and phase that it takes up, unless that comes as a certificate.
+  claim if @held.is_compatible(old @held) or packet.is_certificate() {
+    @has_same_flash(old self)
+  } else {
+    identical(@last_vote, @held) and @held.voters.has(@id)
   }
 
   if packet.change > @change() { return :sender_ahead }
@@ -104,6 +132,21 @@ pub fn Sensor.hear(edit self, packet: Packet) -> Reaction {
   :learned
 }
 
+// The order of one change's packets. Nothing displaces a certificate, not even another one.
+spec fn is_outranked(packet: Packet, by: Packet) -> Bool {
+  if packet.phase == :beacon or by.is_certificate() { return true }
+  if packet.is_certificate() { return false }
+  packet.ballot < by.ballot
+    or (packet.ballot == by.ballot and packet.phase == :prepare and by.phase != :prepare)
+}
+
+pub spec fn Sensor.has_same_flash(self, other: Sensor) -> Bool {
+  identical(@last_vote, other.last_vote)
+    and @accepted_in == other.accepted_in
+    and @accepted_channel == other.accepted_channel
+    and identical(@decisions, other.decisions)
+}
+
 spec fn supplies_bit(source: Packet, merged: Packet, id: Int) -> Bool {
   source.voters.has(id)
     and source.change == merged.change
@@ -116,6 +159,15 @@ pub fn Sensor.tally(edit self) -> Outcome {
   claim (result == :decided)
     == (old @held.phase == :accept and 2 * old @held.voters.count > @members)
   claim @decisions == if result == :decided { old @decisions + [old @held] } else { old @decisions }
+
+  claim if result == :waiting { identical(self, old self) } else { identical(@last_vote, @held) }
+  claim if result == :decided { @held.phase == :beacon }
+
+  // A ballot's proposer, and nobody else, asks for acceptances once a majority has promised.
+  claim (result == :opened_acceptance)
+    == (old @held.phase == :prepare
+      and 2 * old @held.voters.count > @members
+      and old @held.ballot.proposer == @id)
 
   // Promises are never carried over as acceptances.
   claim if result == :opened_acceptance {
@@ -139,7 +191,11 @@ pub fn Sensor.tally(edit self) -> Outcome {
 }
 
 // The sensor comes back repeating its last vote, so a ballot can't die out however many reset.
-pub fn Sensor.reset(edit self) { @held = @last_vote }
+pub fn Sensor.reset(edit self) {
+  claim @has_same_flash(old self) and identical(@held, @last_vote)
+
+  @held = @last_vote
+}
 
 // A certificate ranks first, then the higher ballot, and then accept over prepare.
 fn Sensor.outranks(self, packet: Packet) -> Bool {

@@ -99,3 +99,10 @@ test "bits beyond a majority are merged, but aren't news" {
   expect sensor.hear(packet_of(:prepare, ballot(1, 0), 15, [0, 4])) == :sender_behind
   expect sensor.held.voters.count == 5
 }
+
+test "a certificate isn't displaced before it's tallied" {
+  var sensor = Sensor(4, 5)
+  _ = sensor.hear(packet_of(:accept, ballot(1, 0), 15, [0, 1, 2]))
+  expect sensor.hear(packet_of(each(:prepare, :accept), ballot(2, 3), 15, [3])) == :sender_behind
+  expect sensor.tally() == :decided and sensor.decisions[0].ballot == ballot(1, 0)
+}
