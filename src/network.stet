@@ -52,8 +52,18 @@ spec data History {
   mandates: SpecMap<(Change, Ballot), Packet>,  // The promises that opened each accept phase.
 }
 
+// Every channel that `propose` has been called with, and the change that it was for.
+pub spec fn Network.proposals(self) -> SpecSet<(Change, Channel)> { @history.proposals }
+
+pub spec fn Network.differs_only_at(self, past: Network, actor: SensorId) -> Bool {
+  @sensors.size == past.sensors.size
+    and every id, sensor in @sensors { id == actor or identical(sensor, past.sensors[id]) }
+}
+
 pub fn Network.new(members: Size) -> Network {
   claim result.sensors.size == members
+  claim every sensor in result.sensors { sensor.is_blank() }
+  claim every proposal: (Change, Channel) { not result.proposals().has(proposal) }
 
   Network {
     sensors: List.filled_by(members, id => Sensor(id, members)),
@@ -62,6 +72,12 @@ pub fn Network.new(members: Size) -> Network {
 }
 
 pub fn Network.propose(edit self, id: SensorId, channel: Channel) {
+  claim @differs_only_at(old self, id)
+  claim identical(
+    @proposals(),
+    (old self).proposals().with_key((old @sensors[id].change(), channel)),
+  )
+
   spec before = self
   @sensors[id].propose(channel)
   @history =
@@ -71,11 +87,15 @@ pub fn Network.propose(edit self, id: SensorId, channel: Channel) {
 
 // Returns the packet's position in `air`.
 pub fn Network.transmit(edit self, id: SensorId, change: Change) -> Size {
+  claim identical(@air[result], @sensors[id].packet_for(change))
+
   @air.push(@sensors[id].packet_for(change))
   @air.size - 1
 }
 
 pub fn Network.deliver(edit self, position: Size, to: SensorId) -> Reaction {
+  claim @differs_only_at(old self, to) and identical(@proposals(), (old self).proposals())
+
   spec before = self
   reaction = @sensors[to].hear(@air[position])
   @history = proof_only(@history.with_votes(@sensors[to]))
@@ -90,6 +110,8 @@ pub fn Network.deliver(edit self, position: Size, to: SensorId) -> Reaction {
 }
 
 pub fn Network.tally(edit self, id: SensorId) -> Outcome {
+  claim @differs_only_at(old self, id) and identical(@proposals(), (old self).proposals())
+
   spec before = self
   outcome = @sensors[id].tally()
   if outcome == :opened_acceptance {
@@ -101,6 +123,33 @@ pub fn Network.tally(edit self, id: SensorId) -> Outcome {
   outcome
 }
 
-pub fn Network.reset(edit self, id: SensorId) { @sensors[id].reset() }
+pub fn Network.reset(edit self, id: SensorId) {
+  claim @differs_only_at(old self, id) and identical(@proposals(), (old self).proposals())
+  claim @sensors[id].has_same_flash(old @sensors[id])
+    and identical(@sensors[id].held, @sensors[id].last_vote)
+
+  @sensors[id].reset()
+}
 
 pub fn Network.clear_air(edit self) { @air.clear() }
+
+// What the history says of a decision, in terms that other modules can use.
+pub proof fn decision_is_backed(network: Network, decider: SensorId, change: Change) {
+  require decider < network.sensors.size, change < network.sensors[decider].decisions.size
+
+  spec decision = network.sensors[decider].decisions[change]
+  claim network.proposals().has((change, decision.channel))
+  claim decision.ballot > no_ballot
+
+  // Each voter has that acceptance in its flash, or else something later.
+  claim every id, voter in network.sensors {
+    if decision.voters.has(id) {
+      (change, decision.ballot) <= (voter.change(), voter.accepted_in)
+    }
+  } by {
+    prove network.history.is_remembered_by(voter)
+  }
+
+  prove network.history.backs(decision, network.sensors.size)
+  prove network.history.is_sound_at((change, decision.ballot), network.sensors.size)
+}

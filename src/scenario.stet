@@ -21,7 +21,14 @@ pub data Scenario {
   seed: Int,
 }
 
+// The channel is one of this change's proposals.
+pub spec fn Scenario.lists(self, change: Change, channel: Channel) -> Bool {
+  change < @contests.size and any rival in @contests[change].rivals { rival.channel == channel }
+}
+
 pub fn Scenario.wish(self, id: SensorId, change: Change) -> Channel? {
+  claim if result is some(channel) { @lists(change, channel) }
+
   contest = try @contests.get(change)
   contest.rivals.first_where(rival => rival.sensor == id)?.channel
 }

@@ -55,6 +55,9 @@ pub fn Sensor.new(id: SensorId, members: Size) -> Sensor {
   Sensor { id, members, last_vote: beacon, held: beacon }
 }
 
+// It has never voted or decided.
+pub spec fn Sensor.is_blank(self) -> Bool { @decisions.size == 0 and @last_vote.phase == :beacon }
+
 // This sensor will accept no ballot below this one.
 pub fn Sensor.promised(self) -> Ballot { @last_vote.ballot }
 

@@ -1,8 +1,8 @@
 // Runs a scenario one time slot at a time.
 import random { Rng }
-import ./network { Network }
+import ./network { Network, decision_is_backed }
 import ./pacer { Pacer }
-import ./packet { Change, Packet }
+import ./packet { Change, Channel, Packet }
 import ./radio { Radio }
 import ./scenario { Scenario }
 import ./sensor { Reaction }
@@ -29,8 +29,51 @@ pub type Simulation {
   pacers: List<Pacer>,
   rng: Rng,
 }
+  // The membership is the whole field, however many of its sensors are down.
+  claim @network.sensors.size == @scenario.field.columns * @scenario.field.rows
+  claim @power.size == @network.sensors.size and @pacers.size == @network.sensors.size
+
+  // A sensor that's resetting has lost all that isn't in its flash.
+  claim every id, sensor in @network.sensors {
+    if @power[id] is :restarting(_) {
+      identical(sensor.held, sensor.last_vote) and @pacers[id] == Pacer()
+    }
+  }
+
+  // A dead sensor never runs.
+  claim every id, sensor in @network.sensors {
+    if @scenario.dead.has(id) { @power[id] == :dead and sensor.is_blank() }
+  }
+
+  // Sensors propose only what the scenario lists for their change.
+  claim every proposal: (Change, Channel) {
+    if @network.proposals().has(proposal) { @scenario.lists(proposal.0, proposal.1) }
+  }
+
+  // The scenario stays as it was given, and no decision is ever forgotten or altered.
+  claim every method {
+    identical(@scenario, old @scenario) and every id, sensor in old @network.sensors {
+      sensor.decisions.is_prefix_of(@network.sensors[id].decisions)
+    }
+  }
+
+// Whatever a sensor decides was asked for, by living sensors that are most of the field.
+pub proof fn decision_is_legitimate(simulation: Simulation, decider: SensorId, change: Change) {
+  require decider < simulation.network.sensors.size
+  require change < simulation.network.sensors[decider].decisions.size
+
+  spec decision = simulation.network.sensors[decider].decisions[change]
+  claim simulation.scenario.lists(change, decision.channel)
+  claim 2 * decision.voters.count
+    > simulation.scenario.field.columns * simulation.scenario.field.rows
+  claim every id in simulation.scenario.dead { not decision.voters.has(id) }
+
+  decision_is_backed(simulation.network, decider, change)
+}
 
 pub fn Simulation.new(scenario: Scenario) -> Simulation {
+  claim identical(result.scenario, scenario)
+
   members = scenario.field.members()
   var power = List.filled(members, Power.on)
   for id in scenario.dead { power[id] = :dead }
@@ -60,6 +103,8 @@ pub fn Simulation.step(edit self, observe: fn(SensorId, Event)) {
 
   var awake = List<SensorId>()
   for id in 0..@power.size {
+    invariant every earlier in awake { earlier < id and @power[earlier] == :on }
+
     @update_power(id, observe)
     if @power[id] == :on { awake.push(id) }
   }
@@ -77,6 +122,8 @@ pub fn Simulation.step(edit self, observe: fn(SensorId, Event)) {
 }
 
 fn Simulation.update_power(edit self, id: SensorId, observe: fn(SensorId, Event)) {
+  claim every other, power in old @power { other == id or @power[other] == power }
+
   if @power[id] is :restarting(since) and @slot - since >= @scenario.downtime { @power[id] = :on }
   if @power[id] == :on and @rng.chance(@scenario.reset_chance) {
     @power[id] = :restarting(@slot)
@@ -87,6 +134,8 @@ fn Simulation.update_power(edit self, id: SensorId, observe: fn(SensorId, Event)
 }
 
 fn Simulation.propose(edit self, id: SensorId, observe: fn(SensorId, Event)) {
+  proved require id < @power.size, @power[id] == :on
+
   channel = @scenario.wish(id, @change_of(id)) else return
   if not @pacers[id].should_propose(@network.sensors[id].promised(), edit @rng) { return }
   @network.propose(id, channel)
@@ -96,6 +145,8 @@ fn Simulation.propose(edit self, id: SensorId, observe: fn(SensorId, Event)) {
 
 // Returns the position of the packet in the air, or none if the sensor listens.
 fn Simulation.transmit(edit self, id: SensorId, observe: fn(SensorId, Event)) -> Size? {
+  proved require id < @power.size, @power[id] == :on
+
   current = @change_of(id)
   change = try @pacers[id].next_slot(current, edit @rng)
   position = @network.transmit(id, change)
@@ -104,6 +155,8 @@ fn Simulation.transmit(edit self, id: SensorId, observe: fn(SensorId, Event)) ->
 }
 
 fn Simulation.listen(edit self, id: SensorId, on_air: [Size?], observe: fn(SensorId, Event)) {
+  proved require id < @power.size, @power[id] == :on
+
   match @radio.listen(id, other => on_air[other] is not none) {
     :silence => {}
     :collision => observe(id, :collision)
@@ -118,6 +171,8 @@ fn Simulation.listen(edit self, id: SensorId, on_air: [Size?], observe: fn(Senso
 }
 
 fn Simulation.tally(edit self, id: SensorId, observe: fn(SensorId, Event)) {
+  proved require id < @power.size, @power[id] == :on
+
   change = @change_of(id)
   match @network.tally(id) {
     :waiting => {}
