@@ -199,8 +199,6 @@ proof fn step_is_safe(
     certificates_agree(now, sensors.size, a.decisions[change], b.decisions[change])
   }
 
-  prove every key: (Change, Ballot) { now.is_sound_at(key, sensors.size) }
-
   prove every id, sensor in sensors {
     if id != actor { now.explains(sensor) }
   }

@@ -146,8 +146,6 @@ pub proof fn decision_is_backed(network: Network, decider: SensorId, change: Cha
     if decision.voters.has(id) {
       (change, decision.ballot) <= (voter.change(), voter.accepted_in)
     }
-  } by {
-    prove network.history.is_remembered_by(voter)
   }
 
   prove network.history.backs(decision, network.sensors.size)
