@@ -25,12 +25,16 @@
 - A sensor that hasn't voted on its current change sends a beacon, which has no bits set.
 - A proposer starts as soon as it has decided the change before. It keeps its proposal through a
   reset. A proposal that loses is dropped, and isn't tried for the next change.
-- A proposer starts a higher ballot after about 60 slots without news. The wait doubles each round.
+- A proposer starts a higher ballot after about 60 slots without news. The wait doubles each round,
+  and a reset restarts it.
 - If all of a change's proposers are dead, it stays undecided, and so do the changes after it.
 - A listener gets the strongest signal if it's audible and beats all the others together by more than
   the capture margin. Identical packets collide like any others.
-- A link fades alike in both directions. Beyond twice the range, a signal has no effect.
+- A signal weakens by 40 dB over ten times the distance, and is just audible at the range.
+- A link fades alike in both directions, and a fade lasts about 20 slots.
+- Beyond twice the range, a signal has no effect.
 - The seed also moves each sensor up to a quarter of a step from its grid point, along each axis.
 - A field with no living sensor never settles. The figures of `--runs` include unsettled runs.
+- `--runs` counts each ballot that's started. Of two middle values, its median is the lower.
 - On a map, rivals are lettered in the order given, and the letters start again after z.
 - The field's size has no limit. Memory grows with its square, and running out exits with 102.

@@ -60,12 +60,37 @@ packets arrive intact or not at all, and that flash survives a reset.
 - A decided channel is one that some sensor proposed for that change.
 - No decision is ever forgotten or altered.
 
-The proofs are about the code that the simulator runs, and not about a separate model.
+A sensor that did nothing would keep those rules, so its own steps are proved too:
+
+- It drops a packet that's outranked or about another change. It takes all the bits of any other,
+  and votes in each new ballot or phase, unless the packet already has a majority of acceptances.
+- A tally decides exactly when the sensor holds a majority of acceptances. It asks for acceptances
+  exactly when the sensor holds a majority of promises for its own ballot.
+- A reset keeps all that's in flash, and goes back to the last vote. A beacon has no bits set.
+
+The proofs are about the code that the simulator runs, and not about a separate model. In every run:
+
+- The full membership is the whole field, and a dead sensor never votes or decides.
+- A decided channel is one that the scenario lists for that change.
+- A sensor that's resetting has lost its pacing, and every bit that isn't in its flash.
 
 ## What's only tested
 
-That the field ever decides, and how fast: retries, taking over from a lost proposer and catching up.
-So are the radio model, the simulator's slots, reading the command line, and all that's printed.
+The proofs begin at a `Scenario`, and end at the sensors' state. They don't say that anything ever
+happens, or that the program can't panic: indexes and arithmetic that aren't proved safe are checked
+at run time.
+
+| What | How it's tested |
+|-|-|
+| That the field decides, and how fast: retries, taking over from a lost proposer, catching up | Runs in calm and stormy fields, and the pacer's repeats and waits one by one |
+| Path loss, the horizon, collisions and capture | Against a plain model, for every listener |
+| Where sensors stand, how links fade and how often sensors reset | By their statistics |
+| That a slot hands each sensor what the radio gave it, tallies it and paces it | By replaying a run's events on a separate radio, sensors and pacers |
+| The order of ballots, who proposes when, how long a reset takes, and when a field has settled | Examples |
+| That each option reaches the run, and the exit codes | Examples, through the real `main` |
+| The totals, the milestones and a survey's figures | Against the same run's trace |
+| The wording of the report, the trace and the maps | Exact examples, including the run above |
+| The built program | test/run.sh runs 2,500 sensors, and audits the bits in five traces |
 
 ## Where things are in src/
 
@@ -73,5 +98,5 @@ So are the radio model, the simulator's slots, reading the command line, and all
 |-|-|
 | A sensor's rules | voters, packet, sensor, and pacer for when to speak |
 | All the sensors, and why they agree | network has the claims, and agreement their proof |
-| The simulator | scenario, radio, simulation, record |
+| The simulator | scenario, radio, record, and simulation, which has the claims about a run |
 | The command | main, options, report, maps, slot_log, survey |
