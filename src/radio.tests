@@ -37,6 +37,12 @@ test "with a long range, everyone is a neighbor" {
   expect Radio(field, random.new(1)).mean_neighbors() == 11.0
 }
 
+// Measuring between every pair of these would run past a test's limit.
+test "a line of 60,000 sensors is linked up quickly" {
+  radio = line_of(60_000, 1.6, 0.0)
+  expect radio.listen(59_999, id => id == 59_998) == :heard(59_998)
+}
+
 test "a fading link drops out in bursts" {
   var radio = line_of(2, 1.2, 6.0), lost = 0, outages = 0, was_lost = false
   for _ in 0..5000 {
