@@ -1,0 +1,33 @@
+#!/bin/bash
+# A run's time should follow its sensors and slots. So this runs 40,000 sensors for 10 slots in
+# several ways, and refuses any that takes far more processor time than a plain square field.
+set -eu
+
+most_times_slower=5
+
+# Prints how many milliseconds of processor time the program takes with these arguments.
+milliseconds() {
+  local TIMEFORMAT=%3U seconds
+  seconds=$({ time "$PROGRAM" --slots 10 --maps 10 "$@" > output; } 2>&1)
+  grep -q '^40,000 sensors' output && grep -q '^Not settled after 10 slots' output || return 1
+  echo $((10#${seconds//[!0-9]/}))
+}
+
+square=$(milliseconds --columns 200 --rows 200)
+code=0
+
+check() {
+  local name=$1 taken
+  shift
+  taken=$(milliseconds "$@")
+  if ((taken > most_times_slower * square)); then
+    echo "$name took $taken ms, where a plain square field took $square ms"
+    code=1
+  fi
+}
+
+for columns in 1 8 5000 40000; do
+  check "a field $columns wide" --columns "$columns" --rows $((40000 / columns))
+done
+
+exit "$code"
