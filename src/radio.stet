@@ -37,9 +37,7 @@ pub fn Radio.new(field: Field, take rng: Rng) -> Radio {
   reach = horizon * field.range
   var links = List<Link>(), neighbors = List.filled(places.size, List<Neighbor>())
   for a, here in places {
-    for b in a + 1..places.size {
-      rows_apart = b / field.columns - a / field.columns
-      if F64(rows_apart) > reach + 2.0 * max_displacement { break }
+    for b in later_candidates(field, a, reach) {
       distance = (places[b].0 - here.0).hypot(places[b].1 - here.1)
       if distance > reach { continue }
 
@@ -51,6 +49,21 @@ pub fn Radio.new(field: Field, take rng: Rng) -> Radio {
   }
 
   Radio { field, links, neighbors, rng }
+}
+
+// The higher-numbered sensors that may be within reach of this one, going by their grid points.
+fn later_candidates(field: Field, id: SensorId, reach: F64) -> List<SensorId> {
+  (column, row) = (id % field.columns, id / field.columns)
+  steps = (reach + 2.0 * max_displacement).to_int_clamped(0, field.members())
+  var candidates = List<SensorId>()
+  for y in row..min(row + steps + 1, field.rows) {
+    for x in max(column - steps, 0)..min(column + steps + 1, field.columns) {
+      other = y * field.columns + x
+      if other > id { candidates.push(other) }
+    }
+  }
+
+  candidates
 }
 
 // Where each sensor stands, as (x, y).

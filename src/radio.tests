@@ -139,7 +139,7 @@ fn both_radios(field: Field, seed: Int) -> (Radio, PlainRadio) {
 
 test "links join the sensors within twice the range, and neighbors are those within it" {
   (columns, rows) = each((1, 1), (1, 40), (40, 1), (9, 12))
-  range = each(0.4, 0.8, 1.3, 1.6, 2.9)
+  range = each(0.1, 0.4, 0.8, 0.9, 1.3, 1.4, 1.6, 2.9, 1e308)
   (real, plain) = both_radios(Field { columns, rows, range, fading: 4.0, capture: 3.0 }, seed: 1)
   expect real.links.size == plain.pairs_within(2.0 * range)
   expect real.mean_neighbors() == F64(2 * plain.pairs_within(range)) / F64(columns * rows)
