@@ -67,7 +67,7 @@ fn mark(sensor: Sensor, power: Power, change: Change, contest: Contest) -> Text 
   held = sensor.held
   if held.change != change or held.phase == :beacon { return " ." }
 
-  rival = contest.rivals.find_where(proposal => proposal.sensor == held.ballot.proposer)
+  rival = contest.rivals.position(held.ballot.proposer)
     else panic("only a change's rivals start its ballots")
   letter = Char((if held.phase == :accept { u8('A') } else { u8('a') }) + u8(rival % 26))
   if held.voters.is_majority() {

@@ -1,7 +1,8 @@
 // The command line, and the scenario that it describes.
 import cli
+import ./packet { Channel }
 import ./radio { Decibels, Distance, Field, Positive }
-import ./scenario { Chance, Contest, Proposal, Scenario }
+import ./scenario { Chance, Contest, Scenario }
 import ./voters { SensorId }
 
 // Simulates wildlife sensors that choose a radio channel by running Paxos inside merged floods.
@@ -40,7 +41,7 @@ pub fn Options.scenario(self) -> Scenario {
   members = Size.of(i128(@columns) * @rows)
     else fail cli.invalid("floods", "the field has too many sensors to number")
   contests = if @changes.is_empty() { [opposite_corners(members)] } else { @changes }
-  proposers = contests.flat_map(contest => contest.rivals.map(rival => rival.sensor))
+  proposers = contests.flat_map(contest => contest.rivals.keys())
   for id in proposers + @dead {
     if id >= members {
       fail cli.invalid("floods", "there's no sensor {id}: they're numbered from 0 to {members - 1}")
@@ -65,7 +66,8 @@ pub fn Options.scenario(self) -> Scenario {
 }
 
 fn opposite_corners(members: Size) -> Contest {
-  var rivals: List<Proposal> = [Proposal { sensor: 0, channel: 15 }]
-  if members > 1 { rivals.push(Proposal { sensor: members - 1, channel: 20 }) }
+  var rivals = Map<SensorId, Channel>()
+  rivals[0] = 15
+  if members > 1 { rivals[members - 1] = 20 }
   Contest { rivals }
 }

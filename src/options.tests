@@ -18,6 +18,12 @@ test "each option reaches its own part of the scenario" {
   }
 }
 
+// Contests are equal whatever their order, but a map's letters follow it.
+test "rivals stay in the order given" {
+  expect options_of("9:11,0:12,4:13").scenario().contests[0].rivals.keys() == [9, 0, 4]
+  expect options_of("").scenario().contests[0].rivals.keys() == [0, 95]
+}
+
 test "with no options, links fade and sensors reset" {
   expect options_of("").scenario() == Scenario {
     field: Field { columns: 12, rows: 8, range: 1.6, fading: 4.0, capture: 3.0 },

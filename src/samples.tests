@@ -1,7 +1,7 @@
 // Shorthands that several modules' tests share.
 import ./packet { Ballot, Channel, Packet, Phase }
 import ./radio { Field, Positive }
-import ./scenario { Contest, Proposal, Scenario }
+import ./scenario { Contest, Scenario }
 import ./voters { SensorId, Voters }
 
 pub fn ballot(round: Size, proposer: SensorId) -> Ballot { Ballot { round, proposer } }
@@ -14,7 +14,7 @@ pub fn packet_of(phase: Phase, ballot: Ballot, channel: Channel, ids: [SensorId]
 }
 
 pub fn contest(rivals: [(SensorId, Channel)]) -> Contest {
-  Contest { rivals: rivals.map(((sensor, channel)) => Proposal { sensor, channel }) }
+  Contest { rivals: Map.of_pairs(rivals) }
 }
 
 // Sensor 0 proposes channel 15, and nothing fades or fails.

@@ -5,11 +5,9 @@ import ./voters { SensorId }
 
 pub type Chance = F64 where 0.0 <= it <= 1.0, "must be from 0 to 1"
 
-pub data Proposal { sensor: SensorId, channel: Channel }
-
-// The proposals that compete for one change. Each starts once its sensor has decided the one
-// before.
-pub data Contest { rivals: List<Proposal> }
+// The sensors that compete for one change, in the order given, and the channel that each proposes.
+// Each starts once it has decided the change before.
+pub data Contest { rivals: Map<SensorId, Channel> }
 
 pub data Scenario {
   field: Field,
@@ -23,19 +21,19 @@ pub data Scenario {
 
 // The channel is one of this change's proposals.
 pub spec fn Scenario.lists(self, change: Change, channel: Channel) -> Bool {
-  change < @contests.size and any rival in @contests[change].rivals { rival.channel == channel }
+  change < @contests.size and any id: SensorId { @contests[change].rivals.get(id) == channel }
 }
 
 pub fn Scenario.wish(self, id: SensorId, change: Change) -> Channel? {
   claim if result is some(channel) { @lists(change, channel) }
 
   contest = try @contests.get(change)
-  contest.rivals.first_where(rival => rival.sensor == id)?.channel
+  contest.rivals.get(id)
 }
 
 pub Contest is Shown {
   fn text(self) -> Text {
-    @rivals.map(rival => "{rival.sensor}:{rival.channel}").join(",")
+    @rivals.map((sensor, channel) => "{sensor}:{channel}").join(",")
   }
 }
 
@@ -43,12 +41,12 @@ pub Contest is FromText {
   misfit = "must be SENSOR:CHANNEL, or several of those from different sensors, as in 0:15,7:20"
 
   fn read(text: Str) -> Contest? {
-    var rivals = List<Proposal>()
+    var rivals = Map<SensorId, Channel>()
     for part in text.split(',') {
       (before, after) = part.cut(':')
       sensor = try parse_number(before)
-      if rivals.any(rival => rival.sensor == sensor) { return none }
-      rivals.push(Proposal { sensor, channel: try parse_number(try after) })
+      if rivals.has(sensor) { return none }
+      rivals[sensor] = try parse_number(try after)
     }
 
     Contest { rivals }

@@ -209,8 +209,8 @@ fn Twin.follow(edit self, event: Event, scenario: Scenario, on_air: Map<SensorId
       @pacer = Pacer()
     }
     :proposed(packet) => {
-      rival = scenario.contests[change].rivals.first_where(rival => rival.sensor == @sensor.id)
-      @sensor.propose(rival?.channel else panic("only a change's rivals propose"))
+      channel = scenario.contests[change].rivals.get(@sensor.id)
+      @sensor.propose(channel else panic("only a change's rivals propose"))
       @pacer.note_news()
       expect packet == @sensor.held
     }
