@@ -172,6 +172,13 @@ pub fn Sensor.tally(edit self) -> Outcome {
       and 2 * old @held.voters.count > @members
       and old @held.ballot.proposer == @id)
 
+  // What it then sends asks for that ballot, and for the channel that the promises carried.
+  claim if result == :opened_acceptance {
+    @held.phase == :accept
+      and @held.ballot == old @held.ballot
+      and @held.channel == old @held.channel
+  }
+
   // Promises are never carried over as acceptances.
   claim if result == :opened_acceptance {
     every id: Int { @held.voters.has(id) == (id == @id) }
