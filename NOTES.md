@@ -6,6 +6,13 @@
 - **What is in a setting?** SPEC.md names only the channel, so a setting is a channel number.
 - **What survives a reset?** Paxos is unsafe if a voter forgets its votes. So a sensor keeps its
   last vote, its acceptance and its decisions in flash, and loses the rest. Flash writes never tear.
+- **Must a long, thin field decide through very frequent resets?** SPEC.md promises no progress. A
+  majority of promises has to travel back to its proposer, and each reset on the way can erase it.
+  A line of 30 settles in about 700 slots at `--resets 0.02`, and about 400,000 at 0.1. A line of 100
+  stalls from about 0.05. Keeping a majority in flash should help, at the cost of more flash writes.
+- **Should a field's size have a limit?** SPEC.md gives none, so there is none. Memory grows with
+  the square of the size, and with the range and the changes. A run that's refused memory exits with
+  102, but the system may kill one that fills memory bit by bit.
 
 ## Rules that must always hold
 1. Voter bits from different changes, ballots or phases are never merged.
@@ -23,6 +30,7 @@
 - Changes are numbered from 0, and each sensor decides them in order. One that has missed some gets
   each one's majority of acceptances from a neighbor.
 - A sensor that hasn't voted on its current change sends a beacon, which has no bits set.
+- Bits beyond a majority are merged, but aren't news, so a trace calls them "nothing new".
 - A proposer starts as soon as it has decided the change before. It keeps its proposal through a
   reset. A proposal that loses is dropped, and isn't tried for the next change.
 - A proposer starts a higher ballot after about 60 slots without news. The wait doubles each round,
@@ -37,4 +45,5 @@
 - A field with no living sensor never settles. The figures of `--runs` include unsettled runs.
 - `--runs` counts each ballot that's started. Of two middle values, its median is the lower.
 - On a map, rivals are lettered in the order given, and the letters start again after z.
-- The field's size has no limit. Memory grows with its square, and running out exits with 102.
+- A change's maps end at its last decision, or at the end of the run if nobody decided it.
+- The report's average of neighbors counts dead sensors too.

@@ -86,11 +86,12 @@ at run time.
 | Path loss, the horizon, collisions and capture | Against a plain model, for every listener |
 | Where sensors stand, how links fade and how often sensors reset | By their statistics |
 | That a slot hands each sensor what the radio gave it, tallies it and paces it | By replaying a run's events on a separate radio, sensors and pacers |
-| The order of ballots, who proposes when, how long a reset takes, and when a field has settled | Examples |
+| The order of ballots, what counts as news, who proposes what and when, how long a reset takes, and when a field has settled | Examples |
 | That each option reaches the run, and the exit codes | Examples, through the real `main` |
 | The totals, the milestones and a survey's figures | Against the same run's trace |
 | The wording of the report, the trace and the maps | Exact examples, including the run above |
 | The built program | test/run.sh runs 2,500 sensors, and audits the bits in five traces |
+| That a field's shape, or many rivals, changes or dead sensors, can't make a slot far slower | test/scaling.sh times 40,000 sensors in each of those ways |
 
 ## Where things are in src/
 

@@ -30,7 +30,7 @@ for columns in 1 8 5000 40000; do
   check "a field $columns wide" --columns "$columns" --rows $((40000 / columns))
 done
 
-# Each list on the command line. This many rivals nearly fill the longest argument that Linux allows.
+# Each list on the command line. This many rivals nearly fill the longest argument on Linux.
 check "16,000 rivals" --columns 200 --rows 200 "$(seq -s , -f %g:1 0 15999)"
 check "16,000 changes" --columns 200 --rows 200 $(seq -f %g:1 0 15999)
 check "16,000 dead sensors" --columns 200 --rows 200 $(seq -f '--dead %g' 1 16000)
