@@ -1,18 +1,7 @@
 # Notes
 
 ## Open questions
-- **When does a sensor retune?** SPEC.md doesn't say. One that retuned as it decided would strand
-  the neighbors that hadn't, so votes stay on a fixed control channel, and a decision is only recorded.
-- **What is in a setting?** SPEC.md names only the channel, so a setting is a channel number.
-- **What survives a reset?** Paxos is unsafe if a voter forgets its votes. So a sensor keeps its
-  last vote, its acceptance and its decisions in flash, and loses the rest. Flash writes never tear.
-- **Must a long, thin field decide through very frequent resets?** SPEC.md promises no progress. A
-  majority of promises has to travel back to its proposer, and each reset on the way can erase it.
-  A line of 30 settles in about 700 slots at `--resets 0.02`, and about 400,000 at 0.1. A line of 100
-  stalls from about 0.05. Keeping a majority in flash should help, at the cost of more flash writes.
-- **Should a field's size have a limit?** SPEC.md gives none, so there is none. Memory grows with
-  the square of the size, and with the range and the changes. A run that's refused memory exits with
-  102, but the system may kill one that fills memory bit by bit.
+None.
 
 ## Rules that must always hold
 1. Voter bits from different changes, ballots or phases are never merged.
@@ -21,8 +10,17 @@
 4. A sensor is never counted as accepting a ballot that it didn't accept.
 5. A decided setting is one that some sensor proposed for that change.
 6. A sensor never forgets or alters a decision, even when it resets.
+7. With `--fading 0`, a sensor outside a majority group never decides, whatever the seed.
+8. What `--coverage` says of losing a sensor agrees with the groups that it shows when that sensor
+   is dead too.
 
 ## Other rules
+- A setting is a channel number. A decision is only recorded, and nobody retunes.
+- A sensor keeps its last vote, its acceptance and its decisions in flash, and a reset loses the
+  rest. Flash writes never tear.
+- Very frequent resets may stall a field, above all a long, thin one.
+- A field's size has no limit. A run that's refused memory exits with 102, but the system may kill
+  one that fills memory bit by bit.
 - The membership is fixed. Dead and resetting sensors still count toward it.
 - A ballot is written ROUND.PROPOSER. The higher round wins, and then the higher sensor number.
 - A packet with a majority of acceptances outranks all others, even those of higher ballots.
@@ -41,9 +39,40 @@
 - A signal weakens by 40 dB over ten times the distance, and is just audible at the range.
 - A link fades alike in both directions, and a fade lasts about 20 slots.
 - Beyond twice the range, a signal has no effect.
-- The seed also moves each sensor up to a quarter of a step from its grid point, along each axis.
+- On a grid, the seed also moves each sensor up to a quarter of a step from its point, along each axis.
 - A field with no living sensor never settles. The figures of `--runs` include unsettled runs.
 - `--runs` counts each ballot that's started. Of two middle values, its median is the lower.
 - On a map, rivals are lettered in the order given, and the letters start again after z.
 - A change's maps end at its last decision, or at the end of the run if nobody decided it.
 - The report's average of neighbors counts dead sensors too.
+- Directly above "Not settled", a report lists the living sensors that haven't decided every change,
+  in order. After ten, it only counts the rest. With nobody living, the line is left out.
+
+### Sites
+- A site's file has the header `name,x,y`, and then each sensor's name and its meters east and north.
+  A byte order mark, CRLF, blank lines and spaces around fields are allowed. Quotes aren't.
+- A name is an ASCII letter followed by any letters, digits, `-` and `_`. Case matters.
+- A number may have a sign, decimals and an exponent. Up to 15 digits are taken exactly as written,
+  so sensors at 200.1 and 300.1 are within a range of 100.
+- Sensors are numbered from 0 in the file's order, and stand exactly there for every seed. Two less
+  than a meter apart count as a meter apart, so a range below 1 links nobody.
+- `--site` needs `--range`, in meters, and refuses `--columns` and `--rows`.
+- CHANGE and `--dead` take names or numbers. A change can't list a sensor twice, even once each way.
+- Reports and traces show names for sensors, and ballots keep their numbers.
+- An unknown name, an unreadable file and one with no sensors are refused. So are a wrong header, a
+  bad line, a number that isn't finite and a repeated name, by the first such line, counting blank
+  ones. A refusal prints only to standard error, and exits with 2.
+- A map is north up and within 80 columns by 25 rows, with its title. It's to scale where a character
+  is twice as tall as it's wide.
+- Of sensors that share a spot on a map, a living undecided one shows first, then a decided one, then
+  a dead one. Among those alike, the lowest number shows.
+
+### Coverage
+- `--coverage` replaces the run, for a site or the seed's grid, and can't go with `--trace` or
+  `--runs`. Any CHANGE is checked, and has no other effect.
+- Two living sensors are linked if they're at most the range apart, whatever the fading. A group is
+  all those joined by chains of links. It's a majority if it has over half of the full membership.
+- Groups are listed largest first, with ties by lowest sensor number, and their sensors in order.
+- For each sensor of the majority group, it says if that death alone leaves no majority, or else how
+  many of the group's others it leaves outside the majority. Harmless losses are skipped.
+- It exits with 0 if there's a majority group and it holds every living sensor, and else with 1.
