@@ -37,6 +37,23 @@ test "a field that can't settle exits with 1" with scenarios {
   })
 }
 
+test "an unsettled report says who is still waiting" with scenarios {
+  with_tool(() => {
+    run = run_command("--columns 6 --rows 4 --dead 3 --slots 5 --maps 0")
+    expect run.exit_code == 1 and run.stdout == """
+      24 sensors in a field of 6 by 4, with 5.3 neighbors on average. A majority is 13.
+
+      Change 0: undecided
+        slot    1  sensor 0 starts ballot 1.0 for channel 15
+        slot    1  sensor 23 starts ballot 1.23 for channel 20
+
+      Still waiting: 0, 1, 2, 4, 5, 6, 7, 8, 9, 10 and 13 more.
+      Not settled after 5 slots: 3 packets sent, 17 receptions, 0 collisions, 0 resets.
+
+      """
+  })
+}
+
 test "a wrong command line exits with 2, and says why" with scenarios {
   (arguments, reason) = each(
     ("96:15", "there's no sensor 96: they're numbered from 0 to 95"),

@@ -8,6 +8,7 @@ pub data Record {
   changes: List<Progress>,
   mean_neighbors: F64,
   is_settled: Bool = false,
+  waiting: List<SensorId> = [],  // The living sensors that hadn't decided every change by the end.
   slots: Size = 0,
   sent: Size = 0,
   heard: Size = 0,
@@ -34,6 +35,7 @@ pub fn Record.of(scenario: Scenario) -> Record {
   }
 
   record.is_settled = simulation.is_settled()
+  record.waiting = simulation.waiting()
   record
 }
 

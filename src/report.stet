@@ -2,6 +2,9 @@
 import ./maps
 import ./record { Milestone, Progress, Record }
 import ./scenario { Scenario }
+import ./voters { SensorId }
+
+const most_listed_as_waiting = 10
 
 pub fn describe(scenario: Scenario, record: Record, map_count: Size) -> Text {
   drawings = maps.draw(scenario, record, map_count)
@@ -12,7 +15,7 @@ pub fn describe(scenario: Scenario, record: Record, map_count: Size) -> Text {
   }
 
   if drawings.any(drawing => not drawing.is_empty()) { paragraphs.push(maps.legend) }
-  paragraphs.push(conclusion(record))
+  paragraphs.push(still_waiting(record.waiting) + conclusion(record))
   paragraphs.join("\n")
 }
 
@@ -52,6 +55,14 @@ fn action(milestone: Milestone) -> Text {
     :decided(bits) =>
       "decides channel {channel} on {bits.with_noun("acceptance", "acceptances")} of {ballot}"
   }
+}
+
+fn still_waiting(waiting: [SensorId]) -> Text {
+  if waiting.is_empty() { return "" }
+  listed = waiting.first_items(most_listed_as_waiting).map(id => "{id}")
+  unlisted = waiting.size - listed.size
+  rest = if unlisted > 0 { " and {unlisted.with_commas()} more" } else { "" }
+  "Still waiting: {listed.join(", ")}{rest}.\n"
 }
 
 fn conclusion(record: Record) -> Text {

@@ -90,3 +90,25 @@ test "the legend comes with any map, even if another change has none" {
 
   expect describe(scenario, Record.of(scenario), map_count: 1).count(maps.legend) == 1
 }
+
+test "ten waiting sensors are listed, and any more are counted" {
+  (count, ending) = each((10, "."), (11, " and 1 more."), (1244, " and 1,234 more."))
+  expect still_waiting(List.filled_by(count, id => SensorId(id)))
+    == "Still waiting: 0, 1, 2, 3, 4, 5, 6, 7, 8, 9{ending}\n"
+}
+
+test "a living sensor is waiting until it has decided every change, even while it resets" {
+  split = Scenario { ..calm(9, 1), dead: [5, 6] }
+  expect story(split).contains("\n\nStill waiting: 7, 8.\nNot settled")
+
+  contests = [contest([(0, 15)]), contest([(2, 20)])]
+  stuck = story(Scenario { ..calm(3, 1), contests, dead: [2] })
+  expect stuck.contains("decided by 2 of 3") and stuck.contains("Still waiting: 0, 1.\n")
+
+  expect story(Scenario { ..calm(2, 1), reset_chance: 1.0 }).contains("Still waiting: 0, 1.\n")
+}
+
+test "nobody is waiting in a field that has settled, or has nobody living" {
+  expect not story(Scenario { ..calm(3, 1), dead: [2] }).contains("Still waiting")
+  expect story(Scenario { ..calm(2, 1), dead: [0, 1] }).contains("undecided\n\nNot settled")
+}

@@ -94,6 +94,14 @@ pub fn Simulation.is_settled(self) -> Bool {
     and @network.sensors.all(sensor => sensor.change() == changes or @power[sensor.id] == :dead)
 }
 
+// The sensors that aren't dead and haven't decided every change, in order.
+pub fn Simulation.waiting(self) -> List<SensorId> {
+  @network.sensors.filter_map(sensor => {
+    is_done = sensor.change() == @scenario.contests.size
+    if is_done or @power[sensor.id] == :dead { none } else { sensor.id }
+  })
+}
+
 pub fn Simulation.is_over(self) -> Bool { @slot >= @scenario.max_slots or @is_settled() }
 
 pub fn Simulation.step(edit self, observe: fn(SensorId, Event)) {
