@@ -1,5 +1,6 @@
 // The radio channel: who is near enough to hear whom, how links fade, and what collisions destroy.
 import random { Rng }
+import ./places { Place, each_pair_within }
 import ./voters { SensorId }
 
 pub type Positive = Int where it >= 1
@@ -34,46 +35,23 @@ pub type Radio { field: Field, links: List<Link>, neighbors: List<List<Neighbor>
 
 pub fn Radio.new(field: Field, take rng: Rng) -> Radio {
   places = scatter(field, edit rng)
-  reach = horizon * field.range
   var links = List<Link>(), neighbors = List.filled(places.size, List<Neighbor>())
-  for a, here in places {
-    for b in later_candidates(field, a, reach) {
-      distance = (places[b].0 - here.0).hypot(places[b].1 - here.1)
-      if distance > reach { continue }
-
-      neighbors[a].push(Neighbor { id: b, link: links.size })
-      neighbors[b].push(Neighbor { id: a, link: links.size })
-      strength = loss_per_decade * (field.range.log10() - distance.log10())
-      links.push(Link { strength, fade: rng.normal() })
-    }
-  }
+  each_pair_within(places, horizon * field.range, (a, b, distance) => {
+    neighbors[a].push(Neighbor { id: b, link: links.size })
+    neighbors[b].push(Neighbor { id: a, link: links.size })
+    strength = loss_per_decade * (field.range.log10() - distance.log10())
+    links.push(Link { strength, fade: rng.normal() })
+  })
 
   Radio { field, links, neighbors, rng }
 }
 
-// The higher-numbered sensors that may be within reach of this one, going by their grid points.
-fn later_candidates(field: Field, id: SensorId, reach: F64) -> List<SensorId> {
-  (column, row) = (id % field.columns, id / field.columns)
-  steps = (reach + 2.0 * max_displacement).to_int_clamped(0, field.members())
-  var candidates = List<SensorId>()
-  for y in row..min(row + steps + 1, field.rows) {
-    for x in max(column - steps, 0)..min(column + steps + 1, field.columns) {
-      other = y * field.columns + x
-      if other > id { candidates.push(other) }
-    }
-  }
-
-  candidates
-}
-
-// Where each sensor stands, as (x, y).
-fn scatter(field: Field, edit rng: Rng) -> List<(F64, F64)> {
-  var places = List<(F64, F64)>()
-  for id in 0..field.members() {
-    places.push((displaced(id % field.columns, edit rng), displaced(id / field.columns, edit rng)))
-  }
-
-  places
+// Where each sensor stands.
+fn scatter(field: Field, edit rng: Rng) -> List<Place> {
+  List.filled_by(field.members(), id => Place {
+    x: displaced(id % field.columns, edit rng),
+    y: displaced(id / field.columns, edit rng),
+  })
 }
 
 fn displaced(grid_line: Int, edit rng: Rng) -> F64 {

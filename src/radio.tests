@@ -59,8 +59,8 @@ test "a fading link drops out in bursts" {
 test "sensors stand up to a quarter of a step from their grid points, row by row" {
   var rng = random.new(1)
   places = scatter(Field { columns: 30, rows: 20, range: 1.6, fading: 0.0, capture: 3.0 }, edit rng)
-  across = List.filled_by(600, id => places[id].0 - F64(id % 30))
-  down = List.filled_by(600, id => places[id].1 - F64(id / 30))
+  across = List.filled_by(600, id => places[id].x - F64(id % 30))
+  down = List.filled_by(600, id => places[id].y - F64(id / 30))
   for offsets in [across, down] {
     expect offsets.all(offset => offset.abs() <= 0.25)
     expect offsets.any(offset => offset < -0.24) and offsets.any(offset => offset > 0.24)
@@ -92,10 +92,10 @@ test "fades are independent, keep a deviation of 1, and last about 20 slots" {
 
 // The radio as NOTES.md describes it, with no lists of neighbors, and with plain powers in place of
 // decibels. It takes only the places and the fades from the real one.
-type PlainRadio { field: Field, places: List<(F64, F64)> }
+type PlainRadio { field: Field, places: List<Place> }
 
 fn PlainRadio.distance(self, a: SensorId, b: SensorId) -> F64 {
-  ((@places[a].0 - @places[b].0).powi(2) + (@places[a].1 - @places[b].1).powi(2)).sqrt()
+  ((@places[a].x - @places[b].x).powi(2) + (@places[a].y - @places[b].y).powi(2)).sqrt()
 }
 
 fn PlainRadio.pairs_within(self, limit: F64) -> Int {

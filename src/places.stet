@@ -1,0 +1,47 @@
+// Points on flat ground, and which of them are near each other.
+
+pub data Place { x: F64, y: F64 }
+
+pub fn Place.distance(self, other: Place) -> F64 { (other.x - @x).hypot(other.y - @y) }
+
+// Visits each pair of places that are at most `reach` apart, with their distance. The lower
+// position comes first, and the pairs are in order, since a seed deals out its fades in that order.
+pub fn each_pair_within(places: [Place], reach: F64, visit: fn(Size, Size, F64)) {
+  columns = bands(places.map(place => place.x), reach)
+  rows = bands(places.map(place => place.y), reach)
+  var cells = Map<(Int, Int), List<Size>>()
+  for at in 0..places.size { cells.get_or_insert((columns[at], rows[at]), []).push(at) }
+
+  var nearby = List<Size>()
+  for a, here in places {
+    nearby.clear()
+    for column in columns[a] - 1..=columns[a] + 1 {
+      for row in rows[a] - 1..=rows[a] + 1 {
+        cell = cells.get((column, row)) else continue
+        nearby.extend(cell[cell.partition_point(b => b <= a)..])
+      }
+    }
+
+    nearby.sort()
+    for b in nearby {
+      distance = here.distance(places[b])
+      if distance <= reach { visit(a, b, distance) }
+    }
+  }
+}
+
+// Gives each value the number of a band, so that values at most `width` apart are in the same band
+// or in adjacent ones. Dividing by the width would lump together values that are very far out.
+fn bands(values: [F64], width: F64) -> List<Int> {
+  var numbers = List.filled(values.size, 0), band = 0, start = values.min() else return []
+  for at in List.filled_by(values.size, at => at).sorted_by(at => values[at]) {
+    if values[at] - start > width {
+      band += 1
+      start = values[at]
+    }
+
+    numbers[at] = band
+  }
+
+  numbers
+}
