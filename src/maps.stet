@@ -50,7 +50,8 @@ fn moments(progress: Progress, record: Record, count: Size) -> List<Int> {
 fn frame(simulation: Simulation, change: Change) -> Frame {
   contest = simulation.scenario.contests[change]
   var lines: List<Text> = ["slot {simulation.slot}"]
-  for row in simulation.network.sensors.chunks(simulation.scenario.field.columns) {
+  :grid(columns, _) = simulation.scenario.field.layout
+  for row in simulation.network.sensors.chunks(columns) {
     lines.push(
       row.map(sensor => mark(sensor, simulation.power[sensor.id], change, contest)).join(" ")
     )

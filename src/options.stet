@@ -1,7 +1,8 @@
 // The command line, and the scenario that it describes.
 import cli
+import ./layout { Positive }
 import ./packet { Channel }
-import ./radio { Decibels, Distance, Field, Positive }
+import ./radio { Decibels, Distance, Field }
 import ./scenario { Chance, Contest, Scenario }
 import ./voters { SensorId }
 
@@ -50,8 +51,7 @@ pub fn Options.scenario(self) -> Scenario {
 
   Scenario {
     field: Field {
-      columns: @columns,
-      rows: @rows,
+      layout: :grid(@columns, @rows),
       range: @range,
       fading: @fading,
       capture: @capture,

@@ -8,7 +8,7 @@ test "each option reaches its own part of the scenario" {
       + "--dead 14 --dead 2 --slots 900 --seed -4 9:11,0:12 13:26"
   )
   expect options.scenario() == Scenario {
-    field: Field { columns: 5, rows: 3, range: 2.5, fading: 6.0, capture: 1.5 },
+    field: Field { layout: :grid(5, 3), range: 2.5, fading: 6.0, capture: 1.5 },
     contests: [contest([(9, 11), (0, 12)]), contest([(13, 26)])],
     dead: [14, 2],
     reset_chance: 0.25,
@@ -26,7 +26,7 @@ test "rivals stay in the order given" {
 
 test "with no options, links fade and sensors reset" {
   expect options_of("").scenario() == Scenario {
-    field: Field { columns: 12, rows: 8, range: 1.6, fading: 4.0, capture: 3.0 },
+    field: Field { layout: :grid(12, 8), range: 1.6, fading: 4.0, capture: 3.0 },
     contests: [contest([(0, 15), (95, 20)])],
     dead: [],
     reset_chance: 0.001,

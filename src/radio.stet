@@ -1,28 +1,24 @@
 // The radio channel: who is near enough to hear whom, how links fade, and what collisions destroy.
 import random { Rng }
-import ./places { Place, each_pair_within }
+import ./layout { Layout }
+import ./places { each_pair_within }
 import ./voters { SensorId }
 
-pub type Positive = Int where it >= 1
 pub type Distance = F64 where 0.0 < it < F64.infinity(), "must be above 0"
 pub type Decibels = F64 where 0.0 <= it < F64.infinity(), "must be 0 or more"
 
-// Sensors stand near the points of a grid, and are numbered row by row. Distances are in grid
-// steps.
 pub data Field {
-  columns: Positive,
-  rows: Positive,
+  layout: Layout,
   range: Distance,    // Where a signal that hasn't faded is just audible.
   fading: Decibels,   // The standard deviation of a link's strength over time.
   capture: Decibels,  // How far a signal must stand above all the others together.
 }
 
-pub fn Field.members(self) -> Size { @columns * @rows }
+pub fn Field.members(self) -> Size { @layout.members() }
 
-const max_displacement = 0.25  // From a sensor's grid point, along each axis.
-const loss_per_decade = 40.0   // In decibels, as is usual for antennas near the ground.
-const horizon = 2.0            // Beyond this many ranges, a signal is neither heard nor interferes.
-const fade_memory = 0.95       // From one slot to the next, so a fade lasts about 20 slots.
+const loss_per_decade = 40.0  // In decibels, as is usual for antennas near the ground.
+const horizon = 2.0           // Beyond this many ranges, a signal is neither heard nor interferes.
+const fade_memory = 0.95      // From one slot to the next, so a fade lasts about 20 slots.
 
 // Strengths are in decibels above the weakest audible signal, and are the same in both directions.
 type Link { strength: F64, fade: F64 }
@@ -34,7 +30,7 @@ pub type Reception = silence | collision | heard(sender: SensorId)
 pub type Radio { field: Field, links: List<Link>, neighbors: List<List<Neighbor>>, rng: Rng }
 
 pub fn Radio.new(field: Field, take rng: Rng) -> Radio {
-  places = scatter(field, edit rng)
+  places = field.layout.places(edit rng)
   var links = List<Link>(), neighbors = List.filled(places.size, List<Neighbor>())
   each_pair_within(places, horizon * field.range, (a, b, distance) => {
     neighbors[a].push(Neighbor { id: b, link: links.size })
@@ -44,18 +40,6 @@ pub fn Radio.new(field: Field, take rng: Rng) -> Radio {
   })
 
   Radio { field, links, neighbors, rng }
-}
-
-// Where each sensor stands.
-fn scatter(field: Field, edit rng: Rng) -> List<Place> {
-  List.filled_by(field.members(), id => Place {
-    x: displaced(id % field.columns, edit rng),
-    y: displaced(id / field.columns, edit rng),
-  })
-}
-
-fn displaced(grid_line: Int, edit rng: Rng) -> F64 {
-  F64(grid_line) + max_displacement * (2.0 * rng.float() - 1.0)
 }
 
 // How many others a sensor hears on average, while its links are at their usual strength.

@@ -1,3 +1,6 @@
+import ./layout { Positive }
+import ./places { Place }
+
 fn decoded(strengths: [F64], capture: Decibels = 3.0) -> Reception {
   decode(
     List.filled_by(strengths.size, sender => Signal { sender, strength: strengths[sender] }),
@@ -6,7 +9,7 @@ fn decoded(strengths: [F64], capture: Decibels = 3.0) -> Reception {
 }
 
 fn line_of(columns: Positive, range: Distance, fading: Decibels) -> Radio {
-  Radio(Field { columns, rows: 1, range, fading, capture: 3.0 }, random.new(1))
+  Radio(Field { layout: :grid(columns, 1), range, fading, capture: 3.0 }, random.new(1))
 }
 
 test "a lone signal only has to be audible" {
@@ -33,7 +36,7 @@ test "only near neighbors hear a sender, and not while they transmit" {
 }
 
 test "with a long range, everyone is a neighbor" {
-  field = Field { columns: 3, rows: 4, range: 10.0, fading: 0.0, capture: 3.0 }
+  field = Field { layout: :grid(3, 4), range: 10.0, fading: 0.0, capture: 3.0 }
   expect Radio(field, random.new(1)).mean_neighbors() == 11.0
 }
 
@@ -58,7 +61,7 @@ test "a fading link drops out in bursts" {
 
 test "sensors stand up to a quarter of a step from their grid points, row by row" {
   var rng = random.new(1)
-  places = scatter(Field { columns: 30, rows: 20, range: 1.6, fading: 0.0, capture: 3.0 }, edit rng)
+  places = Layout.grid(30, 20).places(edit rng)
   across = List.filled_by(600, id => places[id].x - F64(id % 30))
   down = List.filled_by(600, id => places[id].y - F64(id / 30))
   for offsets in [across, down] {
@@ -75,7 +78,7 @@ fn mean_product(xs: [F64], ys: [F64]) -> F64 {
 
 // Each bound is several standard errors wide, for the 12,000 links or so of this field.
 test "fades are independent, keep a deviation of 1, and last about 20 slots" {
-  field = Field { columns: 30, rows: 30, range: 1.6, fading: 4.0, capture: 3.0 }
+  field = Field { layout: :grid(30, 30), range: 1.6, fading: 4.0, capture: 3.0 }
   var radio = Radio(field, random.new(1))
   first = radio.links.map(link => link.fade)
   for _ in 0..20 { radio.advance() }
@@ -134,21 +137,21 @@ fn PlainRadio.listen(self, real: Radio, listener: SensorId, senders: [SensorId])
 
 fn both_radios(field: Field, seed: Int) -> (Radio, PlainRadio) {
   var rng = random.new(seed)
-  (Radio(field, random.new(seed)), PlainRadio { field, places: scatter(field, edit rng) })
+  (Radio(field, random.new(seed)), PlainRadio { field, places: field.layout.places(edit rng) })
 }
 
 test "links join the sensors within twice the range, and neighbors are those within it" {
   (columns, rows) = each((1, 1), (1, 40), (40, 1), (9, 12))
   range = each(0.1, 0.4, 0.8, 0.9, 1.3, 1.4, 1.6, 2.9, 1e308)
-  (real, plain) = both_radios(Field { columns, rows, range, fading: 4.0, capture: 3.0 }, seed: 1)
+  (real, plain) =
+    both_radios(Field { layout: :grid(columns, rows), range, fading: 4.0, capture: 3.0 }, seed: 1)
   expect real.links.size == plain.pairs_within(2.0 * range)
   expect real.mean_neighbors() == F64(2 * plain.pairs_within(range)) / F64(columns * rows)
 }
 
 test "every listener gets what a plain model of the radio says" {
   field = Field {
-    columns: 5,
-    rows: 7,
+    layout: :grid(5, 7),
     range: each(0.9, 1.6, 2.5),
     fading: each(0.0, 4.0, 12.0),
     capture: each(0.0, 3.0, 10.0),

@@ -21,7 +21,11 @@ pub fn describe(scenario: Scenario, record: Record, map_count: Size) -> Text {
 
 fn introduction(scenario: Scenario, record: Record) -> Text {
   field = scenario.field
-  "{field.members().with_noun("sensor", "sensors")} in a field of {field.columns} by {field.rows}, "
+  location = match field.layout {
+    :grid(columns, rows) => "in a field of {columns} by {rows}"
+  }
+
+  "{field.members().with_noun("sensor", "sensors")} {location}, "
     + "with {record.mean_neighbors.to_fixed(1)} neighbors on average. "
     + "A majority is {(field.members() / 2 + 1).with_commas()}.\n"
 }

@@ -1,6 +1,7 @@
 // Shorthands that several modules' tests share.
+import ./layout { Positive }
 import ./packet { Ballot, Channel, Packet, Phase }
-import ./radio { Field, Positive }
+import ./radio { Field }
 import ./scenario { Contest, Scenario }
 import ./voters { SensorId, Voters }
 
@@ -20,7 +21,7 @@ pub fn contest(rivals: [(SensorId, Channel)]) -> Contest {
 // Sensor 0 proposes channel 15, and nothing fades or fails.
 pub fn calm(columns: Positive, rows: Positive) -> Scenario {
   Scenario {
-    field: Field { columns, rows, range: 1.6, fading: 0.0, capture: 3.0 },
+    field: Field { layout: :grid(columns, rows), range: 1.6, fading: 0.0, capture: 3.0 },
     contests: [contest([(0, 15)])],
     dead: [],
     reset_chance: 0.0,
@@ -33,7 +34,7 @@ pub fn calm(columns: Positive, rows: Positive) -> Scenario {
 // Rivals contest two changes, through deep fades and frequent resets, and sensor 6 is dead.
 pub fn stormy(seed: Int) -> Scenario {
   Scenario {
-    field: Field { columns: 4, rows: 3, range: 1.6, fading: 8.0, capture: 3.0 },
+    field: Field { layout: :grid(4, 3), range: 1.6, fading: 8.0, capture: 3.0 },
     contests: [contest([(0, 11), (11, 12)]), contest([(3, 13), (5, 14), (8, 15)])],
     dead: [6],
     reset_chance: 0.02,

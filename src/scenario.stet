@@ -1,6 +1,7 @@
 // All that decides a run. The same scenario always gives the same run.
+import ./layout { Positive }
 import ./packet { Change, Channel }
-import ./radio { Field, Positive }
+import ./radio { Field }
 import ./voters { SensorId }
 
 pub type Chance = F64 where 0.0 <= it <= 1.0, "must be from 0 to 1"

@@ -30,7 +30,7 @@ pub type Simulation {
   rng: Rng,
 }
   // The membership is the whole field, however many of its sensors are down.
-  claim @network.sensors.size == @scenario.field.columns * @scenario.field.rows
+  claim @network.sensors.size == @scenario.field.layout.full_membership()
   claim @power.size == @network.sensors.size and @pacers.size == @network.sensors.size
 
   // A sensor that's resetting has lost all that isn't in its flash.
@@ -64,8 +64,7 @@ pub proof fn decision_is_legitimate(simulation: Simulation, decider: SensorId, c
 
   spec decision = simulation.network.sensors[decider].decisions[change]
   claim simulation.scenario.lists(change, decision.channel)
-  claim 2 * decision.voters.count
-    > simulation.scenario.field.columns * simulation.scenario.field.rows
+  claim 2 * decision.voters.count > simulation.scenario.field.layout.full_membership()
   claim every id in simulation.scenario.dead { not decision.voters.has(id) }
 
   decision_is_backed(simulation.network, decider, change)
