@@ -1,11 +1,13 @@
 // Which sensors a field has, and where they stand.
 import random { Rng }
 import ./places { Place }
+import ./site { Site }
 
 pub type Positive = Int where it >= 1
 
 pub type Layout =
   | grid(columns: Positive, rows: Positive)  // Numbered row by row. Distances are in grid steps.
+  | site(Site)                               // Distances are in meters.
 
 const max_displacement = 0.25  // From a sensor's grid point, along each axis.
 
@@ -13,6 +15,7 @@ const max_displacement = 0.25  // From a sensor's grid point, along each axis.
 pub spec fn Layout.full_membership(self) -> Int {
   match self {
     :grid(columns, rows) => columns * rows
+    :site(site) => site.sensors.size
   }
 }
 
@@ -21,6 +24,7 @@ pub fn Layout.members(self) -> Size {
 
   match self {
     :grid(columns, rows) => columns * rows
+    :site(site) => site.sensors.size
   }
 }
 
@@ -30,6 +34,15 @@ pub fn Layout.places(self, edit rng: Rng) -> List<Place> {
       x: displaced(id % columns, edit rng),
       y: displaced(id / columns, edit rng),
     })
+    :site(site) => site.sensors.values()
+  }
+}
+
+// Two sensors that are closer than this count as this far apart.
+pub fn Layout.least_distance(self) -> F64 {
+  match self {
+    :grid(_, _) => 0.0
+    :site(_) => 1.0
   }
 }
 

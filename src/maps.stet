@@ -1,4 +1,5 @@
 // Draws the field at several moments, to show how evidence of a majority spreads.
+import ./chart { Chart }
 import ./packet { Change }
 import ./record { Progress, Record }
 import ./scenario { Contest, Scenario }
@@ -15,7 +16,7 @@ pub const legend = """
 
   """
 
-// A title, and then a line for each row of the field. The lines are all the same width.
+// A title, and then a line for each row of the chart. The lines are all the same width.
 type Frame { lines: List<Text> }
 
 // Returns up to `count` maps for each change, laid out on the page. Only a finished run shows which
@@ -26,13 +27,14 @@ pub fn draw(scenario: Scenario, record: Record, count: Size) -> List<Text> {
     for slot in moments(progress, record, count) { shots.push((slot, change)) }
   }
 
+  chart = Chart.of(scenario.field.layout)
   var simulation = Simulation(scenario), frames = List.filled(record.changes.size, List<Frame>())
   for (slot, change) in shots.sorted() {
     while simulation.slot < slot {
       simulation.step((_, _) => {})
     }
 
-    frames[change].push(frame(simulation, change))
+    frames[change].push(frame(simulation, chart, change))
   }
 
   frames.map(strip => lay_out(strip))
@@ -47,18 +49,29 @@ fn moments(progress: Progress, record: Record, count: Size) -> List<Int> {
   List.filled_by(shown, at => start - 1 + span * (at + 1) / shown)
 }
 
-fn frame(simulation: Simulation, change: Change) -> Frame {
+fn frame(simulation: Simulation, chart: Chart, change: Change) -> Frame {
   contest = simulation.scenario.contests[change]
-  var lines: List<Text> = ["slot {simulation.slot}"]
-  :grid(columns, _) = simulation.scenario.field.layout
-  for row in simulation.network.sensors.chunks(columns) {
-    lines.push(
-      row.map(sensor => mark(sensor, simulation.power[sensor.id], change, contest)).join(" ")
-    )
+  var marks = List.filled<Text>(chart.columns * chart.rows, "  ")
+  var ranks = List.filled(marks.size, 0)
+  for id, sensor in simulation.network.sensors {
+    (spot, power) = (chart.spots[id], simulation.power[id])
+    rank = prominence(sensor, power, change)
+    if rank > ranks[spot] {
+      ranks[spot] = rank
+      marks[spot] = mark(sensor, power, change, contest)
+    }
   }
+
+  var lines: List<Text> = ["slot {simulation.slot}"]
+  for row in marks.chunks(chart.columns) { lines.push(row.join(" ")) }
 
   width = max(lines[0].size, lines[1].size)
   Frame { lines: lines.map(line => line.pad_end(width)) }
+}
+
+// Of the sensors that share a spot, the most prominent shows, so that none hides a straggler.
+fn prominence(sensor: Sensor, power: Power, change: Change) -> Int {
+  if power == :dead { 1 } else if sensor.change() > change { 2 } else { 3 }
 }
 
 fn mark(sensor: Sensor, power: Power, change: Change, contest: Contest) -> Text {

@@ -1,6 +1,6 @@
 import ./packet { Channel, Packet }
 import ./record { Milestone }
-import ./samples { ballot, calm, contest, packet_of }
+import ./samples { ballot, calm, calm_site, contest, packet_of }
 import ./voters { SensorId, Voters }
 
 test "a mark shows whose ballot a sensor holds, its phase and its share of the votes" {
@@ -74,4 +74,30 @@ test "each map is of its own slot and change" {
   scenario = Scenario { ..calm(1, 1), contests: [contest([(0, 15)]), contest([(0, 20)])] }
   expect draw(scenario, Record.of(scenario), 6)
     == ["\n  slot 1    slot 2\n  A+        ##\n", "\n  slot 3    slot 4\n  A+        ##\n"]
+}
+
+fn last_map(scenario: Scenario) -> List<Text> {
+  draw(scenario, Record.of(scenario), 1)[0].lines()[2..].map(line => line.trim_end())
+}
+
+test "a site's map shows each sensor in its place, and nothing between them" {
+  sensors = "ford,0,0 hide,30,20 oak,60,0 pan,30,0 kopje,375,10"
+  expect last_map(Scenario { ..calm_site(sensors, 50.0), dead: [3] })
+    == ["        ##", "  {"   ".repeat(25)} .", "  ##    ><    ##"]
+}
+
+test "where sensors share a spot, a living undecided one shows first, and a dead one last" {
+  // The strays are out of everyone's range, but in the same spot as the rest.
+  (first, last, dead) = each(("stray,0,5", "lost,0,9", 4), ("lost,0,9", "stray,0,5", 0))
+  sensors = "{first} a,0,0 b,0,0 c,0,0 {last} d,0,0 far,5000,0"
+  scenario = Scenario { ..calm_site(sensors, 2.0), contests: [contest([(1, 15)])], dead: [dead] }
+  expect last_map(scenario)[0].starts_with("   . ")
+  expect last_map(Scenario { ..scenario, dead: [0, 4] })[0].starts_with("  ## ")
+}
+
+test "a site's maps are each within 80 columns and 25 rows" {
+  scenario = calm_site(each("a,0,0 b,900,0", "a,0,0 b,0,900", "a,0,0 b,750,460", "a,0,0"), 1000.0)
+  page = draw(scenario, Record.of(scenario), 6)[0]
+  expect page.lines().all(line => line.size <= 80)
+  expect page.trim().split_text("\n\n").all(shelf => shelf.lines().size <= 25)
 }

@@ -32,7 +32,11 @@ pub type Radio { field: Field, links: List<Link>, neighbors: List<List<Neighbor>
 pub fn Radio.new(field: Field, take rng: Rng) -> Radio {
   places = field.layout.places(edit rng)
   var links = List<Link>(), neighbors = List.filled(places.size, List<Neighbor>())
-  each_pair_within(places, horizon * field.range, (a, b, distance) => {
+  reach = horizon * field.range
+  each_pair_within(places, reach, (a, b, gap) => {
+    distance = max(gap, field.layout.least_distance())
+    if distance > reach { return }
+
     neighbors[a].push(Neighbor { id: b, link: links.size })
     neighbors[b].push(Neighbor { id: a, link: links.size })
     strength = loss_per_decade * (field.range.log10() - distance.log10())

@@ -1,5 +1,6 @@
 import ./layout { Positive }
 import ./places { Place }
+import ./samples { calm_site }
 
 fn decoded(strengths: [F64], capture: Decibels = 3.0) -> Reception {
   decode(
@@ -170,4 +171,24 @@ test "every listener gets what a plain model of the radio says" {
   }
 
   expect outcomes.has(:collision) and outcomes.any(outcome => outcome is :heard(_))
+}
+
+fn site_radio(sensors: Str, range: Distance, seed: Int = 1) -> Radio {
+  Radio(calm_site(sensors, range).field, random.new(seed))
+}
+
+test "a site's sensors stand exactly at their places, for every seed" (seed: Int) {
+  radio = site_radio("a,0,0 b,300,400 c,300,450", 500.0, seed)
+  expect radio.listen(0, id => id == 1) == :heard(1)
+  expect radio.listen(0, id => id == 2) == :silence
+  expect radio.links[0].strength == 0.0 and (radio.links[2].strength - 40.0).abs() < 1e-9
+}
+
+test "at a site, sensors less than a meter apart count as a meter apart" {
+  sensors = "a,0,0 b,0,0 c,0.5,0 d,0,1"
+  expect site_radio(sensors, 10.0).links[..3].all(link => link.strength == 40.0)
+  expect site_radio(sensors, 10.0).listen(0, id => id is 1 | 3) == :collision
+  expect site_radio(sensors, 1.0).mean_neighbors() == 2.5
+  expect site_radio(sensors, 0.99).mean_neighbors() == 0.0
+  expect site_radio(sensors, 0.49).links.is_empty()
 }

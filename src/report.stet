@@ -23,6 +23,7 @@ fn introduction(scenario: Scenario, record: Record) -> Text {
   field = scenario.field
   location = match field.layout {
     :grid(columns, rows) => "in a field of {columns} by {rows}"
+    :site(_) => "at the site"
   }
 
   "{field.members().with_noun("sensor", "sensors")} {location}, "

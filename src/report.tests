@@ -1,5 +1,5 @@
 import ./record { Step }
-import ./samples { ballot, calm, contest }
+import ./samples { ballot, calm, calm_site, contest }
 
 fn story(scenario: Scenario) -> Text { describe(scenario, Record.of(scenario), map_count: 0) }
 
@@ -111,4 +111,9 @@ test "a living sensor is waiting until it has decided every change, even while i
 test "nobody is waiting in a field that has settled, or has nobody living" {
   expect not story(Scenario { ..calm(3, 1), dead: [2] }).contains("Still waiting")
   expect story(Scenario { ..calm(2, 1), dead: [0, 1] }).contains("undecided\n\nNot settled")
+}
+
+test "a site's report begins with the site" {
+  expect story(calm_site("ford,0,0 hide,3,4 oak,90,0", 5.0))
+    .starts_with("3 sensors at the site, with 0.7 neighbors on average. A majority is 2.\n\n")
 }

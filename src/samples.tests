@@ -1,8 +1,9 @@
 // Shorthands that several modules' tests share.
 import ./layout { Positive }
 import ./packet { Ballot, Channel, Packet, Phase }
-import ./radio { Field }
+import ./radio { Distance, Field }
 import ./scenario { Contest, Scenario }
+import ./site { Site }
 import ./voters { SensorId, Voters }
 
 pub fn ballot(round: Size, proposer: SensorId) -> Ballot { Ballot { round, proposer } }
@@ -42,4 +43,10 @@ pub fn stormy(seed: Int) -> Scenario {
     max_slots: 5000,
     seed,
   }
+}
+
+// The same as `calm`, at a site. Each sensor is a word, as in "ford,0,0 hide,300,400".
+pub fn calm_site(sensors: Str, range: Distance) -> Scenario {
+  site = Site.parse("name,x,y\n{sensors.replace(" ", "\n")}") catch e { panic("{e}") }
+  Scenario { ..calm(1, 1), field: Field { layout: :site(site), range, fading: 0.0, capture: 3.0 } }
 }
