@@ -1,8 +1,31 @@
 // Points on flat ground, and which of them are near each other.
+import big { Integer }
 
 pub data Place { x: F64, y: F64 }
 
 pub fn Place.distance(self, other: Place) -> F64 { (other.x - @x).hypot(other.y - @y) }
+
+// Goes by the decimals that were written, so 200.1 and 300.1 are within 100, although their floats
+// are a little further apart.
+pub fn Place.is_within(self, other: Place, limit: F64) -> Bool {
+  distance = @distance(other)
+  doubt = rounding_allowance * max(max(@x.abs(), @y.abs()), limit)
+  if (distance - limit).abs() > doubt { return distance < limit }
+
+  [x, y, other_x, other_y, most] =
+    in_one_unit([@x, @y, other.x, other.y, limit]) else panic("each number has its integer")
+  other_x.sub(x).pow(2).add(other_y.sub(y).pow(2)).compare(most.pow(2)) <= 0
+}
+
+// Far more than floats can be off by, as a share of their size.
+const rounding_allowance = 1e-13
+
+// The numbers as they print, all multiplied by a power of ten that makes them whole.
+fn in_one_unit(numbers: [F64]) -> List<Integer> {
+  decimals = numbers.map(number => number.decimal_digits() else panic("lengths are finite"))
+  unit = decimals.map(((_, exponent)) => exponent).min() else return []
+  decimals.map(((digits, exponent)) => Integer.from_int(10).pow(exponent - unit).mul_int(digits))
+}
 
 // Visits each pair of places that are at most `reach` apart, with their distance. The lower
 // position comes first, and the pairs are in order, since a seed deals out its fades in that order.

@@ -37,3 +37,25 @@ test "60,000 places in any direction are paired quickly, even with one far away"
   places.push(Place { x: -1e300, y: -1e300 })
   expect pairs_within(places, 1.5).size == 59_999
 }
+
+// The sides of a 3-4-5 triangle, and its corner, are whole numbers of tenths, or of any finer unit.
+test "a decimal distance is within just that limit" (x: i32, y: i32, scale: u16, decimals: u8) {
+  exponent = -Int(decimals)
+  side = Int(scale) + 1
+  here = Place { x: F64.from_decimal(x, exponent), y: F64.from_decimal(y, exponent) }
+  there = Place {
+    x: F64.from_decimal(x + 3 * side, exponent),
+    y: F64.from_decimal(y - 4 * side, exponent),
+  }
+
+  limit = F64.from_decimal(5 * side, exponent)
+  expect here.is_within(there, limit) and there.is_within(here, limit)
+  expect not here.is_within(there, limit.nextafter(0.0))
+}
+
+test "the furthest places aren't within the longest limit" {
+  far = F64.max_value()
+  expect Place { x: far, y: 0.0 }.is_within(Place { x: 0.0, y: 0.0 }, far)
+  expect not Place { x: far, y: 1e-300 }.is_within(Place { x: 0.0, y: 0.0 }, far)
+  expect not Place { x: far, y: 0.0 }.is_within(Place { x: -far, y: 0.0 }, far)
+}

@@ -1,7 +1,7 @@
 // The radio channel: who is near enough to hear whom, how links fade, and what collisions destroy.
 import random { Rng }
 import ./layout { Layout }
-import ./places { each_pair_within }
+import ./places { Place, each_pair_within }
 import ./voters { SensorId }
 
 pub type Distance = F64 where 0.0 < it < F64.infinity(), "must be above 0"
@@ -39,11 +39,21 @@ pub fn Radio.new(field: Field, take rng: Rng) -> Radio {
 
     neighbors[a].push(Neighbor { id: b, link: links.size })
     neighbors[b].push(Neighbor { id: a, link: links.size })
-    strength = loss_per_decade * (field.range.log10() - distance.log10())
+    strength = field.usual_strength(distance, field.is_in_range(places[a], places[b]))
     links.push(Link { strength, fade: rng.normal() })
   })
 
   Radio { field, links, neighbors, rng }
+}
+
+fn Field.is_in_range(self, a: Place, b: Place) -> Bool {
+  @layout.least_distance() <= @range and a.is_within(b, @range)
+}
+
+// A link is audible exactly when it's in range, however its distance and the logarithms round.
+fn Field.usual_strength(self, distance: F64, is_in_range: Bool) -> F64 {
+  strength = loss_per_decade * (@range.log10() - distance.log10())
+  if is_in_range { max(strength, 0.0) } else { min(strength, -F64.epsilon()) }
 }
 
 // How many others a sensor hears on average, while its links are at their usual strength.

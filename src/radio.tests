@@ -192,3 +192,15 @@ test "at a site, sensors less than a meter apart count as a meter apart" {
   expect site_radio(sensors, 0.99).mean_neighbors() == 0.0
   expect site_radio(sensors, 0.49).links.is_empty()
 }
+
+test "sensors just the range apart hear each other, and any further apart don't" {
+  (sensors, range, is_heard) = each(
+    ("a,200.1,0 b,300.1,0", 100.0, true),
+    ("a,524287.9,7250000.1 b,524288.8,7250001.3", 1.5, true),
+    ("a,0,0 b,500.00000000000006,0", 500.0, false),
+    ("a,0,0 b,500,0.000001", 500.0, false),
+  )
+  radio = site_radio(sensors, range)
+  expect (radio.listen(0, id => id == 1) == :heard(1)) == is_heard
+  expect radio.mean_neighbors() == if is_heard { 1.0 } else { 0.0 }
+}
