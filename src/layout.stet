@@ -2,6 +2,7 @@
 import random { Rng }
 import ./places { Place }
 import ./site { Site }
+import ./voters { SensorId }
 
 pub type Positive = Int where it >= 1
 
@@ -25,6 +26,14 @@ pub fn Layout.members(self) -> Size {
   match self {
     :grid(columns, rows) => columns * rows
     :site(site) => site.sensors.size
+  }
+}
+
+// What reports and traces call a sensor.
+pub fn Layout.name(self, id: SensorId) -> Text {
+  match self {
+    :grid(_, _) => "{id}"
+    :site(site) => site.sensors.key_at(id)
   }
 }
 

@@ -1,4 +1,5 @@
 // Tells the story of one run.
+import ./layout { Layout }
 import ./maps
 import ./record { Milestone, Progress, Record }
 import ./scenario { Scenario }
@@ -7,15 +8,16 @@ import ./voters { SensorId }
 const most_listed_as_waiting = 10
 
 pub fn describe(scenario: Scenario, record: Record, map_count: Size) -> Text {
+  layout = scenario.field.layout
   drawings = maps.draw(scenario, record, map_count)
   var paragraphs: List<Text> = [introduction(scenario, record)]
   for change, progress in record.changes {
     heading = "Change {change}: {verdict(progress, scenario.field.members())}\n"
-    paragraphs.push(heading + timeline(progress) + drawings[change])
+    paragraphs.push(heading + timeline(progress, layout) + drawings[change])
   }
 
   if drawings.any(drawing => not drawing.is_empty()) { paragraphs.push(maps.legend) }
-  paragraphs.push(still_waiting(record.waiting) + conclusion(record))
+  paragraphs.push(still_waiting(record.waiting, layout) + conclusion(record))
   paragraphs.join("\n")
 }
 
@@ -38,7 +40,7 @@ fn verdict(progress: Progress, members: Size) -> Text {
 }
 
 // Lists each ballot's phases, and the first and last decisions.
-fn timeline(progress: Progress) -> Text {
+fn timeline(progress: Progress, layout: Layout) -> Text {
   var milestones = progress.openings + progress.decisions.first_items(1)
   if progress.decisions.size > 1 { milestones.extend(progress.decisions.last_items(1)) }
   milestones.sort_by(milestone => milestone.slot)
@@ -46,7 +48,7 @@ fn timeline(progress: Progress) -> Text {
   var lines = ""
   for milestone in milestones {
     slot = "{milestone.slot}".pad_start(4)
-    lines.add("  slot {slot}  sensor {milestone.sensor} {action(milestone)}\n")
+    lines.add("  slot {slot}  sensor {layout.name(milestone.sensor)} {action(milestone)}\n")
   }
 
   lines
@@ -62,9 +64,9 @@ fn action(milestone: Milestone) -> Text {
   }
 }
 
-fn still_waiting(waiting: [SensorId]) -> Text {
+fn still_waiting(waiting: [SensorId], layout: Layout) -> Text {
   if waiting.is_empty() { return "" }
-  listed = waiting.first_items(most_listed_as_waiting).map(id => "{id}")
+  listed = waiting.first_items(most_listed_as_waiting).map(id => layout.name(id))
   unlisted = waiting.size - listed.size
   rest = if unlisted > 0 { " and {unlisted.with_commas()} more" } else { "" }
   "Still waiting: {listed.join(", ")}{rest}.\n"

@@ -77,8 +77,8 @@ test "the timeline gives no decision twice" {
   second = milestone(54, 8, :decided(7), round: 1)
   first_line = "  slot   54  sensor 7 decides channel 20 on 6 acceptances of 1.3\n"
   second_line = "  slot   54  sensor 8 decides channel 20 on 7 acceptances of 1.3\n"
-  expect timeline(Progress { decisions: [first] }) == first_line
-  expect timeline(Progress { decisions: [first, second] }) == first_line + second_line
+  expect timeline(Progress { decisions: [first] }, :grid(5, 2)) == first_line
+  expect timeline(Progress { decisions: [first, second] }, :grid(5, 2)) == first_line + second_line
 }
 
 test "the legend comes with any map, even if another change has none" {
@@ -93,7 +93,7 @@ test "the legend comes with any map, even if another change has none" {
 
 test "ten waiting sensors are listed, and any more are counted" {
   (count, ending) = each((10, "."), (11, " and 1 more."), (1244, " and 1,234 more."))
-  expect still_waiting(List.filled_by(count, id => SensorId(id)))
+  expect still_waiting(List.filled_by(count, id => SensorId(id)), :grid(count, 1))
     == "Still waiting: 0, 1, 2, 3, 4, 5, 6, 7, 8, 9{ending}\n"
 }
 
@@ -113,7 +113,12 @@ test "nobody is waiting in a field that has settled, or has nobody living" {
   expect story(Scenario { ..calm(2, 1), dead: [0, 1] }).contains("undecided\n\nNot settled")
 }
 
-test "a site's report begins with the site" {
-  expect story(calm_site("ford,0,0 hide,3,4 oak,90,0", 5.0))
-    .starts_with("3 sensors at the site, with 0.7 neighbors on average. A majority is 2.\n\n")
+test "a site's report begins with the site, and names its sensors" {
+  text = story(calm_site("ford,0,0 hide,3,4 oak,90,0", 5.0))
+  expect text.starts_with(
+    "3 sensors at the site, with 0.7 neighbors on average. A majority is 2.\n\n"
+  )
+  expect text.contains("sensor ford starts ballot 1.0 for channel 15\n")
+  expect text.contains("sensor hide decides channel 15 on 2 acceptances of 1.0\n")
+  expect text.contains("\nStill waiting: oak.\n")
 }

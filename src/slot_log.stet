@@ -1,4 +1,5 @@
 // One line for each thing that each sensor does, with every packet's bitmap.
+import ./layout { Layout }
 import ./packet { Packet, no_ballot }
 import ./scenario { Scenario }
 import ./sensor { Reaction }
@@ -6,20 +7,23 @@ import ./simulation { Event, Simulation }
 
 // Returns whether the field settled.
 pub fn run(scenario: Scenario, print: fn(Str)) -> Bool {
+  layout = scenario.field.layout
   var simulation = Simulation(scenario)
   while not simulation.is_over() {
     slot = simulation.slot + 1
-    simulation.step((sensor, event) => print("slot {slot}: sensor {sensor} {action(event)}"))
+    simulation.step((sensor, event) => {
+      print("slot {slot}: sensor {layout.name(sensor)} {action(event, layout)}")
+    })
   }
 
   simulation.is_settled()
 }
 
-fn action(event: Event) -> Text {
+fn action(event: Event, layout: Layout) -> Text {
   match event {
     :reset => "resets"
     :collision => "hears a collision"
-    :heard(sender, reaction) => "hears {sender}, {remark(reaction)}"
+    :heard(sender, reaction) => "hears {layout.name(sender)}, {remark(reaction)}"
     :proposed(packet) => "proposes {contents(packet)}"
     :sent(packet) => "sends {contents(packet)}"
     :opened_acceptance(packet) => "offers {contents(packet)}"

@@ -1,4 +1,4 @@
-import ./samples { ballot, calm, packet_of }
+import ./samples { ballot, calm, calm_site, packet_of }
 
 test "a packet is shown with one bit for each member, from sensor 0" {
   packet = packet_of(:prepare, ballot(2, 3), 15, [0, 3])
@@ -17,8 +17,15 @@ test "the log follows a change from its proposal to its last decision" {
 }
 
 test "each reaction has its own remark" {
-  expect action(:heard(4, :learned)) == "hears 4, who has news"
-  expect action(:heard(4, :nothing_new)) == "hears 4, who has nothing new"
-  expect action(:heard(4, :sender_behind)) == "hears 4, who is behind"
-  expect action(:heard(4, :sender_ahead)) == "hears 4, who is on a later change"
+  expect action(:heard(4, :learned), :grid(5, 1)) == "hears 4, who has news"
+  expect action(:heard(4, :nothing_new), :grid(5, 1)) == "hears 4, who has nothing new"
+  expect action(:heard(4, :sender_behind), :grid(5, 1)) == "hears 4, who is behind"
+  expect action(:heard(4, :sender_ahead), :grid(5, 1)) == "hears 4, who is on a later change"
+}
+
+test "at a site, the log names the sensors, and a ballot keeps its number" {
+  var lines = List<Text>()
+  expect run(calm_site("ford,0,0 hide,3,4", 5.0), line => lines.push(line))
+  expect lines[0] == "slot 1: sensor ford proposes prepare change=0 ballot=1.0 channel=15 voters=10"
+  expect lines.any(line => line.ends_with(": sensor hide hears ford, who has news"))
 }
