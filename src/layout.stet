@@ -37,6 +37,13 @@ pub fn Layout.name(self, id: SensorId) -> Text {
   }
 }
 
+pub fn Layout.named(self, name: Str) -> SensorId? {
+  match self {
+    :grid(_, _) => none
+    :site(site) => try site.sensors.position(name)
+  }
+}
+
 pub fn Layout.places(self, edit rng: Rng) -> List<Place> {
   match self {
     :grid(columns, _) => List.filled_by(@members(), id => Place {

@@ -1,6 +1,7 @@
 // The command line, and the scenario that it describes.
 import cli
-import ./layout { Positive }
+import ./labels { Label, Proposals }
+import ./layout { Layout, Positive }
 import ./packet { Channel }
 import ./radio { Decibels, Distance, Field }
 import ./scenario { Chance, Contest, Scenario }
@@ -12,7 +13,7 @@ import ./voters { SensorId }
 // two changes, with two rivals for the first. Sensors are numbered from 0, row by row. With no
 // CHANGE, the first sensor proposes channel 15, and the last proposes 20.
 pub data Options {
-  changes: List<Contest>,
+  changes: List<Proposals>,
   columns: Positive = 12,    // sensors in each row
   rows: Positive = 8,        // rows of sensors
   range: Distance = 1.6,     // how far a signal carries, in grid steps
@@ -20,7 +21,7 @@ pub data Options {
   capture: Decibels = 3.0,   // the margin by which a signal survives a collision
   resets: Chance = 0.001,    // each sensor's chance of a reset in each slot
   downtime: Positive = 10,   // how long a reset takes
-  dead: List<SensorId>,      // a member that never runs
+  dead: List<Label>,         // a member that never runs
   slots: Positive = 10_000,  // give up after this many slots
   seed: Int = 1,             // the same seed gives the same run
   maps: Size = 6,            // how many maps to draw of each change
@@ -41,23 +42,18 @@ pub Options is cli.Cli {
 pub fn Options.scenario(self) -> Scenario {
   members = Size.of(i128(@columns) * @rows)
     else fail cli.invalid("floods", "the field has too many sensors to number")
-  contests = if @changes.is_empty() { [opposite_corners(members)] } else { @changes }
-  proposers = contests.flat_map(contest => contest.rivals.keys())
-  for id in proposers + @dead {
-    if id >= members {
-      fail cli.invalid("floods", "there's no sensor {id}: they're numbered from 0 to {members - 1}")
-    }
+  layout = Layout.grid(@columns, @rows)
+  (contests, dead) = (
+    @changes.map(change => change.contest(layout)),
+    @dead.map(label => label.sensor(layout)),
+  ) catch mismatch {
+    fail cli.invalid("floods", "{mismatch}")
   }
 
   Scenario {
-    field: Field {
-      layout: :grid(@columns, @rows),
-      range: @range,
-      fading: @fading,
-      capture: @capture,
-    },
-    contests,
-    dead: @dead,
+    field: Field { layout, range: @range, fading: @fading, capture: @capture },
+    contests: if contests.is_empty() { [opposite_corners(members)] } else { contests },
+    dead,
     reset_chance: @resets,
     downtime: @downtime,
     max_slots: @slots,

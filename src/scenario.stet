@@ -31,27 +31,3 @@ pub fn Scenario.wish(self, id: SensorId, change: Change) -> Channel? {
   contest = try @contests.get(change)
   contest.rivals.get(id)
 }
-
-pub Contest is Shown {
-  fn text(self) -> Text {
-    @rivals.map((sensor, channel) => "{sensor}:{channel}").join(",")
-  }
-}
-
-pub Contest is FromText {
-  misfit = "must be SENSOR:CHANNEL, or several of those from different sensors, as in 0:15,7:20"
-
-  fn read(text: Str) -> Contest? {
-    var rivals = Map<SensorId, Channel>()
-    for part in text.split(',') {
-      (before, after) = part.cut(':')
-      sensor = try parse_number(before)
-      if rivals.has(sensor) { return none }
-      rivals[sensor] = try parse_number(try after)
-    }
-
-    Contest { rivals }
-  }
-}
-
-fn parse_number(digits: Str) -> Size? { Size.of(try digits.to_u64()) }

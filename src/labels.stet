@@ -1,0 +1,83 @@
+// Sensors as the command line gives them, before it's known which sensors there are.
+import ./layout { Layout }
+import ./packet { Channel }
+import ./scenario { Contest }
+import ./site { is_name }
+import ./voters { SensorId }
+
+pub type Label = number(SensorId) | name(Text)
+
+// The proposals of one CHANGE, in the order given.
+pub type Proposals { channels: Map<Label, Channel> }
+
+pub type Mismatch = no_such_number(SensorId, last: Int) | no_such_name(Text) | listed_twice(Text)
+
+pub Mismatch is Shown {
+  fn text(self) -> LogLine {
+    match self {
+      :no_such_number(id, last) => "there's no sensor {id}: they're numbered from 0 to {last}"
+      :no_such_name(name) => "there's no sensor named {name}"
+      :listed_twice(name) => "a change lists sensor {name} twice"
+    }
+  }
+}
+
+pub fn Label.sensor(self, layout: Layout) -> SensorId {
+  match self {
+    :number(id) if id < layout.members() => id
+    :number(id) => fail Mismatch.no_such_number(id, layout.members() - 1)
+    :name(name) => layout.named(name) else fail Mismatch.no_such_name(name)
+  }
+}
+
+pub fn Proposals.contest(self, layout: Layout) -> Contest {
+  var rivals = Map<SensorId, Channel>()
+  for label, channel in @channels {
+    id = label.sensor(layout)
+    if rivals.has(id) { fail Mismatch.listed_twice(layout.name(id)) }
+    rivals[id] = channel
+  }
+
+  Contest { rivals }
+}
+
+pub Label is Shown {
+  fn text(self) -> Text {
+    match self {
+      :number(id) => "{id}"
+      :name(name) => name
+    }
+  }
+}
+
+pub Label is FromText {
+  misfit = "must be a sensor's name, or its number from 0"
+
+  fn read(text: Str) -> Label? {
+    if is_name(text) { :name(text) } else { :number(try Size.of(try text.to_int())) }
+  }
+}
+
+pub Proposals is Shown {
+  fn text(self) -> Text {
+    @channels.map((label, channel) => "{label}:{channel}").join(",")
+  }
+}
+
+pub Proposals is FromText {
+  misfit = "must be SENSOR:CHANNEL, or several of those from different sensors, as in 0:15,7:20"
+
+  fn read(text: Str) -> Proposals? {
+    var channels = Map<Label, Channel>()
+    for part in text.split(',') {
+      (before, after) = part.cut(':')
+      label: Label = if is_name(before) { :name(before) } else { :number(try parse_number(before)) }
+      if channels.has(label) { return none }
+      channels[label] = try parse_number(try after)
+    }
+
+    Proposals { channels }
+  }
+}
+
+fn parse_number(digits: Str) -> Size? { Size.of(try digits.to_u64()) }
