@@ -1,7 +1,7 @@
 // floods [OPTIONS] [CHANGE...]
 //
 // Exits with 0 if every living sensor decided every change, 1 if the slots ran out first, and 2 for
-// a wrong command line.
+// a wrong command line or site.
 import cli
 import ./options { Options }
 import ./record { Record }

@@ -1,5 +1,5 @@
 // These tests run the real main on a simulated machine.
-import server/scenarios { run_command }
+import server/scenarios { CommandResult, run_command, write_file }
 import ./samples { stormy }
 
 fn with_tool(scene: fn()) { scenarios.run(main, autostart: false, scene) }
@@ -116,5 +116,94 @@ test "the run in README.md is what the program prints" with scenarios {
     lines = run_command("--columns 6 --rows 4").stdout.lines()
     sample = lines.map(line => "    {line}".trim_end() + "\n").join("")
     expect readme.contains("$ tmp/floods --columns 6 --rows 4\n{sample}\n## ")
+  })
+}
+
+const river = """
+  name,x,y
+  ford,0,0
+  hide,300,400
+  oak,700,400
+  ridge,1000,100
+  pan,1400,100
+  weir,1400,450
+  kopje,-2000,900
+
+  """
+
+fn run_at(site: Str, arguments: Str) -> CommandResult {
+  write_file("site.csv", site)
+  run_command("--site site.csv {arguments}")
+}
+
+test "a site's report names its sensors" with scenarios {
+  with_tool(() => {
+    run = run_at(river, "--range 500 --fading 0 --maps 0 --slots 400 ford:15,5:20")
+    expect run.exit_code == 1 and run.stdout == """
+      7 sensors at the site, with 1.4 neighbors on average. A majority is 4.
+
+      Change 0: channel 20, decided by 6 of 7
+        slot    1  sensor ford starts ballot 1.0 for channel 15
+        slot    1  sensor weir starts ballot 1.5 for channel 20
+        slot   44  sensor weir has a majority of promises for 1.5, and offers channel 20
+        slot   50  sensor oak decides channel 20 on 4 acceptances of 1.5
+        slot   59  sensor weir decides channel 20 on 4 acceptances of 1.5
+
+      Still waiting: kopje.
+      Not settled after 400 slots: 147 packets sent, 163 receptions, 6 collisions, 1 reset.
+
+      """
+  })
+}
+
+test "a site's trace names its sensors" with scenarios {
+  with_tool(() => {
+    run = run_at("name,x,y\nford,0,0\nhide,300,400\n", "--range 500 --fading 0 --trace hide:26")
+    expect run.exit_code == 0 and run.stdout == """
+      slot 1: sensor hide proposes prepare change=0 ballot=1.1 channel=26 voters=01
+      slot 1: sensor hide sends prepare change=0 ballot=1.1 channel=26 voters=01
+      slot 1: sensor ford hears hide, who has news
+      slot 2: sensor ford sends prepare change=0 ballot=1.1 channel=26 voters=11
+      slot 2: sensor hide hears ford, who has news
+      slot 2: sensor hide offers accept change=0 ballot=1.1 channel=26 voters=01
+      slot 3: sensor hide sends accept change=0 ballot=1.1 channel=26 voters=01
+      slot 3: sensor ford hears hide, who has news
+      slot 3: sensor ford decides accept change=0 ballot=1.1 channel=26 voters=11
+      slot 4: sensor ford sends accept change=0 ballot=1.1 channel=26 voters=11
+      slot 4: sensor hide hears ford, who has news
+      slot 4: sensor hide decides accept change=0 ballot=1.1 channel=26 voters=11
+
+      """
+  })
+}
+
+test "at a site too, the first and last sensors compete, and runs can be summed up" with scenarios {
+  with_tool(() => {
+    output = run_at(river, "--range 500 --slots 1").stdout
+    expect output.contains("sensor ford starts ballot 1.0 for channel 15")
+    expect output.contains("sensor kopje starts ballot 1.6 for channel 20")
+
+    run = run_at(river, "--range 500 --dead kopje --dead 0 --runs 3 oak:11")
+    expect run.exit_code == 0 and run.stdout.ends_with("3 of 3 runs settled.\n")
+  })
+}
+
+test "a wrong site, or a wrong command line for one, exits with 2 and says why" with scenarios {
+  (site, arguments, reason) = each(
+    (river, "", "needs --range"),
+    (river, "--range 500 --columns 12", "can't go with --columns or --rows"),
+    (river, "--range 500 --rows 8", "can't go with --columns or --rows"),
+    (river, "--range 500 hide:15,1:20", "lists sensor hide twice"),
+    (river, "--range 500 Ford:15", "no sensor named Ford"),
+    (river, "--range 500 --dead dam", "no sensor named dam"),
+    (river, "--range 500 --dead 7", "there's no sensor 7: they're numbered from 0 to 6"),
+    (river, "--range 500 --site missing.csv", "no such file"),
+    ("name,x,y\n", "--range 500", "no sensors"),
+    ("name,x,y\nford,0,0\n\nford,300,400\noak,nan,0\n", "--range 500", "line 4"),
+  )
+  with_tool(() => {
+    run = run_at(site, arguments)
+    expect run.exit_code == 2 and run.stdout == ""
+    expect run.stderr.contains(reason)
   })
 }

@@ -1,10 +1,12 @@
 // The command line, and the scenario that it describes.
 import cli
+import io
 import ./labels { Label, Proposals }
 import ./layout { Layout, Positive }
 import ./packet { Channel }
 import ./radio { Decibels, Distance, Field }
 import ./scenario { Chance, Contest, Scenario }
+import ./site { Site }
 import ./voters { SensorId }
 
 // Simulates wildlife sensors that choose a radio channel by running Paxos inside merged floods.
@@ -12,26 +14,33 @@ import ./voters { SensorId }
 // Each CHANGE lists the proposals that compete for it, as SENSOR:CHANNEL. So `0:15,95:20 40:26` is
 // two changes, with two rivals for the first. Sensors are numbered from 0, row by row. With no
 // CHANGE, the first sensor proposes channel 15, and the last proposes 20.
+//
+// A site's FILE has the header `name,x,y`, and then each sensor's name and its meters east and
+// north. They're numbered in that order, and a SENSOR is a name or a number.
 pub data Options {
   changes: List<Proposals>,
-  columns: Positive = 12,    // sensors in each row
-  rows: Positive = 8,        // rows of sensors
-  range: Distance = 1.6,     // how far a signal carries, in grid steps
-  fading: Decibels = 4.0,    // how much a link's strength wanders
-  capture: Decibels = 3.0,   // the margin by which a signal survives a collision
-  resets: Chance = 0.001,    // each sensor's chance of a reset in each slot
-  downtime: Positive = 10,   // how long a reset takes
-  dead: List<Label>,         // a member that never runs
+  site: cli.File?,  // where the sensors stand, in place of a grid
+  columns: Positive?,  // sensors in each row (12 by default)
+  rows: Positive?,  // rows of sensors (8 by default)
+  range: Distance?,  // how far a signal carries: meters at a site, or grid steps (1.6 by default)
+  fading: Decibels = 4.0,  // how much a link's strength wanders
+  capture: Decibels = 3.0,  // the margin by which a signal survives a collision
+  resets: Chance = 0.001,  // each sensor's chance of a reset in each slot
+  downtime: Positive = 10,  // how long a reset takes
+  dead: List<Label>,  // a member that never runs
   slots: Positive = 10_000,  // give up after this many slots
-  seed: Int = 1,             // the same seed gives the same run
-  maps: Size = 6,            // how many maps to draw of each change
-  trace: Bool,               // print every packet, collision and reset instead
-  runs: Positive?,           // sum up this many runs instead, with seeds that count up
-} where runs is none or not trace, "--trace shows one run, so it can't go with --runs"
+  seed: Int = 1,  // the same seed gives the same run
+  maps: Size = 6,  // how many maps to draw of each change
+  trace: Bool,  // print every packet, collision and reset instead
+  runs: Positive?,  // sum up this many runs instead, with seeds that count up
+}
+  where runs is none or not trace, "--trace shows one run, so it can't go with --runs",
+    site is none or range is not none, "--site needs --range, in meters",
+    site is none or (columns is none and rows is none), "--site can't go with --columns or --rows"
 
 pub Options is cli.Cli {
   changes as "CHANGE",
-  range as "--range STEPS",
+  range as "--range DISTANCE",
   fading as "--fading DB",
   capture as "--capture DB",
   resets as "--resets CHANCE",
@@ -40,9 +49,12 @@ pub Options is cli.Cli {
 }
 
 pub fn Options.scenario(self) -> Scenario {
-  members = Size.of(i128(@columns) * @rows)
-    else fail cli.invalid("floods", "the field has too many sensors to number")
-  layout = Layout.grid(@columns, @rows)
+  layout = if @site is some(file) {
+    Layout.site(read_site(file.path()))
+  } else {
+    grid(@columns else 12, @rows else 8)
+  }
+
   (contests, dead) = (
     @changes.map(change => change.contest(layout)),
     @dead.map(label => label.sensor(layout)),
@@ -51,8 +63,8 @@ pub fn Options.scenario(self) -> Scenario {
   }
 
   Scenario {
-    field: Field { layout, range: @range, fading: @fading, capture: @capture },
-    contests: if contests.is_empty() { [opposite_corners(members)] } else { contests },
+    field: Field { layout, range: @range else 1.6, fading: @fading, capture: @capture },
+    contests: if contests.is_empty() { [first_and_last(layout.members())] } else { contests },
     dead,
     reset_chance: @resets,
     downtime: @downtime,
@@ -61,7 +73,20 @@ pub fn Options.scenario(self) -> Scenario {
   }
 }
 
-fn opposite_corners(members: Size) -> Contest {
+fn grid(columns: Positive, rows: Positive) -> Layout {
+  if Size.of(i128(columns) * rows) is none {
+    fail cli.invalid("floods", "the field has too many sensors to number")
+  }
+
+  :grid(columns, rows)
+}
+
+fn read_site(path: Path) -> Site {
+  contents = io.read(path) catch e { fail cli.invalid("floods", "can't read the site: {e}") }
+  Site.parse(contents) catch refusal { fail cli.invalid("floods", "in the site's file, {refusal}") }
+}
+
+fn first_and_last(members: Size) -> Contest {
   var rivals = Map<SensorId, Channel>()
   rivals[0] = 15
   if members > 1 { rivals[members - 1] = 20 }

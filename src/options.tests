@@ -1,6 +1,12 @@
+import system { FakeDisk, FakeEnv }
 import ./samples { contest }
 
-fn options_of(line: Str) -> Options { cli.parse<Options>("floods", line.words().list()) }
+with Fs, Disk, FileInfo, FileControl = FakeDisk.new()
+
+fn options_of(line: Str) -> Options {
+  arguments: List<Text> = line.words().map(word => Text(word))
+  with Env = FakeEnv { arguments } { cli.read<Options>("floods") }
+}
 
 test "each option reaches its own part of the scenario" {
   options = options_of(
