@@ -1,8 +1,10 @@
 // floods [OPTIONS] [CHANGE...]
 //
 // Exits with 0 if every living sensor decided every change, 1 if the slots ran out first, and 2 for
-// a wrong command line or site.
+// a wrong command line or site. With --coverage, 0 means that all the living are one majority
+// group.
 import cli
+import ./coverage { Coverage }
 import ./options { Options }
 import ./record { Record }
 import ./report
@@ -16,8 +18,14 @@ fn main() -> u8 {
   if show(scenario, options) { 0 } else { 1 }
 }
 
-// Returns whether the field settled.
+// Returns whether the field settled, or for --coverage, whether it's whole.
 fn show(scenario: Scenario, options: Options) -> Bool {
+  if options.coverage {
+    coverage = Coverage.of(scenario)
+    Console.print(coverage.describe())
+    return coverage.is_whole()
+  }
+
   if options.trace { return slot_log.run(scenario, line => Console.print(line)) }
   if options.runs is some(runs) {
     survey = Survey.of(scenario, runs)

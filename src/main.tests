@@ -63,6 +63,9 @@ test "a wrong command line exits with 2, and says why" with scenarios {
     ("0:-1", "must be SENSOR:CHANNEL"),
     ("0:15,0:20", "from different sensors"),
     ("--trace --runs 2", "can't go with --runs"),
+    ("--coverage --trace", "--coverage can't go with"),
+    ("--coverage --runs 2", "--coverage can't go with"),
+    ("--coverage ford:15", "no sensor named ford"),
     ("--rows 0", "must be at least 1"),
     ("--range 0", "must be above 0"),
     ("--fading -1", "must be 0 or more"),
@@ -205,5 +208,29 @@ test "a wrong site, or a wrong command line for one, exits with 2 and says why" 
     run = run_at(site, arguments)
     expect run.exit_code == 2 and run.stdout == ""
     expect run.stderr.contains(reason)
+  })
+}
+
+test "coverage with no majority group exits with 1" with scenarios {
+  site = "name,x,y\npan,5000,0\nford,0,0\nhide,90,0\noak,180,0\nweir,5000,80\ndam,5000,160\n"
+    + "gate,270,0\nOak,360,0\n"
+  with_tool(() => {
+    run = run_at(site, "--range 100 --dead gate --coverage")
+    expect run.exit_code == 1 and run.stdout == """
+      8 sensors at the site, with 1.5 neighbors on average. A majority is 5.
+      Group of 3: pan, weir, dam
+      Group of 3: ford, hide, oak
+      Group of 1: Oak
+      No group is a majority.
+
+      """
+  })
+}
+
+test "a grid's coverage begins as the same seed's report does" with scenarios {
+  arguments = "--range 1.1 --slots 1 --seed {each(1..4)}"
+  with_tool(() => {
+    expect run_command("{arguments} --coverage").stdout.lines()[0]
+      == run_command(arguments).stdout.lines()[0]
   })
 }

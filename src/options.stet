@@ -33,8 +33,10 @@ pub data Options {
   maps: Size = 6,  // how many maps to draw of each change
   trace: Bool,  // print every packet, collision and reset instead
   runs: Positive?,  // sum up this many runs instead, with seeds that count up
+  coverage: Bool,  // show who is cut off instead, and whose loss would cut others off
 }
   where runs is none or not trace, "--trace shows one run, so it can't go with --runs",
+    not coverage or (runs is none and not trace), "--coverage can't go with --trace or --runs",
     site is none or range is not none, "--site needs --range, in meters",
     site is none or (columns is none and rows is none), "--site can't go with --columns or --rows"
 

@@ -61,6 +61,13 @@ pub fn Radio.mean_neighbors(self) -> F64 {
   2.0 * F64(@links.count(link => link.strength >= 0.0)) / F64(@field.members())
 }
 
+// Those that a sensor hears while its links are at their usual strength.
+pub fn Radio.in_range_of(self, id: SensorId) -> List<SensorId> {
+  @neighbors[id]
+    .filter(neighbor => @links[neighbor.link].strength >= 0.0)
+    .map(neighbor => neighbor.id)
+}
+
 // Moves on by one slot. Each fade wanders, and keeps a standard deviation of 1.
 pub fn Radio.advance(edit self) {
   novelty = (1.0 - fade_memory * fade_memory).sqrt()

@@ -10,7 +10,7 @@ const most_listed_as_waiting = 10
 pub fn describe(scenario: Scenario, record: Record, map_count: Size) -> Text {
   layout = scenario.field.layout
   drawings = maps.draw(scenario, record, map_count)
-  var paragraphs: List<Text> = [introduction(scenario, record)]
+  var paragraphs: List<Text> = [introduction(layout, record.mean_neighbors) + "\n"]
   for change, progress in record.changes {
     heading = "Change {change}: {verdict(progress, scenario.field.members())}\n"
     paragraphs.push(heading + timeline(progress, layout) + drawings[change])
@@ -21,16 +21,15 @@ pub fn describe(scenario: Scenario, record: Record, map_count: Size) -> Text {
   paragraphs.join("\n")
 }
 
-fn introduction(scenario: Scenario, record: Record) -> Text {
-  field = scenario.field
-  location = match field.layout {
+pub fn introduction(layout: Layout, mean_neighbors: F64) -> Text {
+  location = match layout {
     :grid(columns, rows) => "in a field of {columns} by {rows}"
     :site(_) => "at the site"
   }
 
-  "{field.members().with_noun("sensor", "sensors")} {location}, "
-    + "with {record.mean_neighbors.to_fixed(1)} neighbors on average. "
-    + "A majority is {(field.members() / 2 + 1).with_commas()}.\n"
+  "{layout.members().with_noun("sensor", "sensors")} {location}, "
+    + "with {mean_neighbors.to_fixed(1)} neighbors on average. "
+    + "A majority is {(layout.members() / 2 + 1).with_commas()}."
 }
 
 // The first decision can speak for the rest, since Network is proved to keep them the same.

@@ -1,7 +1,8 @@
 // All that decides a run. The same scenario always gives the same run.
+import random
 import ./layout { Positive }
 import ./packet { Change, Channel }
-import ./radio { Field }
+import ./radio { Field, Radio }
 import ./voters { SensorId }
 
 pub type Chance = F64 where 0.0 <= it <= 1.0, "must be from 0 to 1"
@@ -19,6 +20,9 @@ pub data Scenario {
   max_slots: Positive,
   seed: Int,
 }
+
+// The radio as a run begins. On a grid, the seed has placed the sensors.
+pub fn Scenario.radio(self) -> Radio { Radio(@field, random.stream(@seed, 0)) }
 
 // The channel is one of this change's proposals.
 pub spec fn Scenario.lists(self, change: Change, channel: Channel) -> Bool {

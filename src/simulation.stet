@@ -79,7 +79,7 @@ pub fn Simulation.new(scenario: Scenario) -> Simulation {
   Simulation {
     scenario,
     network: Network(members),
-    radio: Radio(scenario.field, random.stream(scenario.seed, 0)),
+    radio: scenario.radio(),
     power,
     pacers: List.filled(members, Pacer()),
     rng: random.stream(scenario.seed, 1),

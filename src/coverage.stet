@@ -1,0 +1,53 @@
+// Which living sensors can reach each other while nothing fades.
+import graph { Graph }
+import ./layout { Layout }
+import ./radio { Radio }
+import ./report
+import ./scenario { Scenario }
+import ./voters { SensorId }
+
+pub type Coverage {
+  layout: Layout,
+  mean_neighbors: F64,
+  groups: List<Group>,  // Largest first, with ties by lowest sensor.
+}
+
+// Living sensors that are joined by chains of links, in order.
+type Group = List<SensorId>
+
+pub fn Coverage.of(scenario: Scenario) -> Coverage {
+  radio = scenario.radio()
+  dead = Set.of(scenario.dead)
+  links = Graph.filled_by(scenario.field.members(), (edges, id) => {
+    if not dead.has(id) {
+      edges.add_all(radio.in_range_of(id).filter(other => not dead.has(other)))
+    }
+  })
+
+  // The components come in order of their lowest sensors, and the sort is stable.
+  var groups = links.connected_components().to_lists().map(ids => ids.map(id => SensorId(id)))
+  groups.retain(group => not dead.has(group[0]))
+  groups.sort_by(group => -group.size)
+  Coverage { layout: scenario.field.layout, mean_neighbors: radio.mean_neighbors(), groups }
+}
+
+fn is_majority(count: Int, members: Size) -> Bool { 2 * count > members }
+
+fn Coverage.has_majority(self) -> Bool {
+  @groups.first() is some(largest) and is_majority(largest.size, @layout.members())
+}
+
+// There's a majority group, and it holds every living sensor.
+pub fn Coverage.is_whole(self) -> Bool { @has_majority() and @groups.size == 1 }
+
+pub fn Coverage.describe(self) -> Text {
+  var lines: List<Text> = [report.introduction(@layout, @mean_neighbors)]
+  for group in @groups {
+    remark = if is_majority(group.size, @layout.members()) { ", a majority" } else { "" }
+    names = group.map(id => @layout.name(id)).join(", ")
+    lines.push("Group of {group.size.with_commas()}{remark}: {names}")
+  }
+
+  if not @has_majority() { lines.push("No group is a majority.") }
+  lines.join("\n")
+}
