@@ -1,14 +1,16 @@
-// Which living sensors can reach each other while nothing fades.
+// Which living sensors can reach each other while nothing fades, and whose loss would cut others
+// off.
 import graph { Graph }
 import ./layout { Layout }
-import ./radio { Radio }
 import ./report
 import ./scenario { Scenario }
+import ./splits
 import ./voters { SensorId }
 
 pub type Coverage {
   layout: Layout,
   mean_neighbors: F64,
+  links: Graph,
   groups: List<Group>,  // Largest first, with ties by lowest sensor.
 }
 
@@ -28,7 +30,7 @@ pub fn Coverage.of(scenario: Scenario) -> Coverage {
   var groups = links.connected_components().to_lists().map(ids => ids.map(id => SensorId(id)))
   groups.retain(group => not dead.has(group[0]))
   groups.sort_by(group => -group.size)
-  Coverage { layout: scenario.field.layout, mean_neighbors: radio.mean_neighbors(), groups }
+  Coverage { layout: scenario.field.layout, mean_neighbors: radio.mean_neighbors(), links, groups }
 }
 
 fn is_majority(count: Int, members: Size) -> Bool { 2 * count > members }
@@ -48,6 +50,22 @@ pub fn Coverage.describe(self) -> Text {
     lines.push("Group of {group.size.with_commas()}{remark}: {names}")
   }
 
-  if not @has_majority() { lines.push("No group is a majority.") }
+  lines.append(if @has_majority() { @losses(@groups[0]) } else { ["No group is a majority."] })
   lines.join("\n")
+}
+
+// What the death of each of the majority's sensors alone would do.
+fn Coverage.losses(self, majority: Group) -> List<Text> {
+  largest_pieces = splits.largest_pieces(@links, majority[0])
+  var lines = List<Text>()
+  for id in majority {
+    cut_off = majority.size - 1 - largest_pieces[id]
+    if not is_majority(largest_pieces[id], @layout.members()) {
+      lines.push("Losing {@layout.name(id)} leaves no majority.")
+    } else if cut_off > 0 {
+      lines.push("Losing {@layout.name(id)} cuts off {cut_off.with_noun("sensor", "sensors")}.")
+    }
+  }
+
+  if lines.is_empty() { ["No single loss cuts anyone off."] } else { lines }
 }
