@@ -8,9 +8,10 @@ pub fn Place.distance(self, other: Place) -> F64 { (other.x - @x).hypot(other.y 
 // Goes by the decimals that were written, so 200.1 and 300.1 are within 100, although their floats
 // are a little further apart.
 pub fn Place.is_within(self, other: Place, limit: F64) -> Bool {
-  distance = @distance(other)
-  doubt = rounding_allowance * max(max(@x.abs(), @y.abs()), limit)
-  if (distance - limit).abs() > doubt { return distance < limit }
+  // Measured in limits, a close call can't overflow, and needs no square root.
+  squared = ((other.x - @x) / limit).powi(2) + ((other.y - @y) / limit).powi(2)
+  doubt = rounding_allowance * (1.0 + (@x.abs() + @y.abs()) / limit)
+  if (squared - 1.0).abs() > doubt { return squared < 1.0 }
 
   [x, y, other_x, other_y, most] =
     in_one_unit([@x, @y, other.x, other.y, limit]) else panic("each number has its integer")
@@ -41,7 +42,11 @@ pub fn each_pair_within(places: [Place], reach: F64, visit: fn(Size, Size, F64))
     for column in columns[a] - 1..=columns[a] + 1 {
       for row in rows[a] - 1..=rows[a] + 1 {
         cell = cells.get((column, row)) else continue
-        nearby.extend(cell[cell.partition_point(b => b <= a)..])
+        for b in cell[cell.partition_point(b => b <= a)..] {
+          if (places[b].x - here.x).abs() <= reach and (places[b].y - here.y).abs() <= reach {
+            nearby.push(b)
+          }
+        }
       }
     }
 
