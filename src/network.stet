@@ -61,6 +61,10 @@ pub spec fn Network.differs_only_at(self, past: Network, actor: SensorId) -> Boo
 }
 
 pub fn Network.new(members: Size) -> Network {
+  claim every sensor in result.sensors {
+    every voter: SensorId { not sensor.has_bit(voter) }
+  }
+
   claim result.sensors.size == members
   claim every sensor in result.sensors { sensor.is_blank() }
   claim every proposal: (Change, Channel) { not result.proposals().has(proposal) }
@@ -72,6 +76,10 @@ pub fn Network.new(members: Size) -> Network {
 }
 
 pub fn Network.propose(edit self, id: SensorId, channel: Channel) {
+  claim every voter: SensorId {
+    if @sensors[id].has_bit(voter) { voter == id or (old @sensors[id]).has_bit(voter) }
+  }
+
   claim @differs_only_at(old self, id)
   claim identical(
     @proposals(),
@@ -94,6 +102,12 @@ pub fn Network.transmit(edit self, id: SensorId, change: Change) -> Size {
 }
 
 pub fn Network.deliver(edit self, position: Size, to: SensorId) -> Reaction {
+  claim every voter: SensorId {
+    if @sensors[to].has_bit(voter) {
+      voter == to or (old @sensors[to]).has_bit(voter) or @air[position].voters.has(voter)
+    }
+  }
+
   claim @differs_only_at(old self, to) and identical(@proposals(), (old self).proposals())
 
   spec before = self
@@ -110,6 +124,10 @@ pub fn Network.deliver(edit self, position: Size, to: SensorId) -> Reaction {
 }
 
 pub fn Network.tally(edit self, id: SensorId) -> Outcome {
+  claim every voter: SensorId {
+    if @sensors[id].has_bit(voter) { voter == id or (old @sensors[id]).has_bit(voter) }
+  }
+
   claim @differs_only_at(old self, id) and identical(@proposals(), (old self).proposals())
 
   spec before = self
@@ -124,6 +142,10 @@ pub fn Network.tally(edit self, id: SensorId) -> Outcome {
 }
 
 pub fn Network.reset(edit self, id: SensorId) {
+  claim every voter: SensorId {
+    if @sensors[id].has_bit(voter) { voter == id or (old @sensors[id]).has_bit(voter) }
+  }
+
   claim @differs_only_at(old self, id) and identical(@proposals(), (old self).proposals())
   claim @sensors[id].has_same_flash(old @sensors[id])
     and identical(@sensors[id].held, @sensors[id].last_vote)

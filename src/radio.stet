@@ -27,9 +27,16 @@ type Signal { sender: SensorId, strength: F64 }
 
 pub type Reception = silence | collision | heard(sender: SensorId)
 
-pub type Radio { field: Field, links: List<Link>, neighbors: List<List<Neighbor>>, rng: Rng }
+pub type Radio {
+  pub readonly field: Field,
+  links: List<Link>,
+  neighbors: List<List<Neighbor>>,
+  rng: Rng,
+}
 
 pub fn Radio.new(field: Field, take rng: Rng) -> Radio {
+  claim identical(result.field, field)
+
   places = field.layout.places(edit rng)
   var links = List<Link>(), neighbors = List.filled(places.size, List<Neighbor>())
   reach = horizon * field.range
@@ -61,8 +68,17 @@ pub fn Radio.mean_neighbors(self) -> F64 {
   2.0 * F64(@links.count(link => link.strength >= 0.0)) / F64(@field.members())
 }
 
+// The listener hears the sender while their link is at its usual strength.
+pub spec fn Radio.is_linked(self, listener: SensorId, sender: SensorId) -> Bool {
+  listener < @neighbors.size and any neighbor in @neighbors[listener] {
+    neighbor.id == sender and neighbor.link < @links.size and @links[neighbor.link].strength >= 0.0
+  }
+}
+
 // Those that a sensor hears while its links are at their usual strength.
 pub fn Radio.in_range_of(self, id: SensorId) -> List<SensorId> {
+  claim every other: SensorId { result.has(other) == @is_linked(id, other) }
+
   @neighbors[id]
     .filter(neighbor => @links[neighbor.link].strength >= 0.0)
     .map(neighbor => neighbor.id)
@@ -70,6 +86,11 @@ pub fn Radio.in_range_of(self, id: SensorId) -> List<SensorId> {
 
 // Moves on by one slot. Each fade wanders, and keeps a standard deviation of 1.
 pub fn Radio.advance(edit self) {
+  claim identical(@field, old @field)
+  claim every a: SensorId {
+    every b: SensorId { @is_linked(a, b) == (old self).is_linked(a, b) }
+  }
+
   novelty = (1.0 - fade_memory * fade_memory).sqrt()
   for edit link in @links {
     link.fade = fade_memory * link.fade + novelty * @rng.normal()
@@ -77,11 +98,17 @@ pub fn Radio.advance(edit self) {
 }
 
 pub fn Radio.listen(self, listener: SensorId, is_transmitting: fn(SensorId) -> Bool) -> Reception {
+  claim if @field.fading == 0.0 and result is :heard(sender) { @is_linked(listener, sender) }
+
   // A radio can't listen while it transmits.
   if is_transmitting(listener) { return :silence }
 
   var signals = List<Signal>()
   for neighbor in @neighbors[listener] {
+    invariant every signal in signals {
+      if @field.fading == 0.0 and signal.strength >= 0.0 { @is_linked(listener, signal.sender) }
+    }
+
     if not is_transmitting(neighbor.id) { continue }
     link = @links[neighbor.link]
     signals.push(Signal {
@@ -95,8 +122,14 @@ pub fn Radio.listen(self, listener: SensorId, is_transmitting: fn(SensorId) -> B
 
 // The strongest signal gets through if it's audible, and drowns out the rest by the capture margin.
 fn decode(signals: [Signal], capture: Decibels) -> Reception {
+  claim if result is :heard(sender) {
+    any signal in signals { signal.sender == sender and signal.strength >= 0.0 }
+  }
+
   strongest = signals.max_by(signal => signal.strength) else return :silence
-  if strongest.strength < 0.0 { return :silence }
+
+  // Written this way round, it also rules out a strength that isn't a number.
+  if not (strongest.strength >= 0.0) { return :silence }
 
   var interference = 0.0
   for signal in signals {

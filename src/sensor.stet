@@ -58,6 +58,13 @@ pub fn Sensor.new(id: SensorId, members: Size) -> Sensor {
 // It has never voted or decided.
 pub spec fn Sensor.is_blank(self) -> Bool { @decisions.size == 0 and @last_vote.phase == :beacon }
 
+// Some packet that it keeps has this voter's bit.
+pub spec fn Sensor.has_bit(self, voter: SensorId) -> Bool {
+  @held.voters.has(voter)
+    or @last_vote.voters.has(voter)
+    or any decision in @decisions { decision.voters.has(voter) }
+}
+
 // This sensor will accept no ballot below this one.
 pub fn Sensor.promised(self) -> Ballot { @last_vote.ballot }
 

@@ -1,11 +1,13 @@
 // Runs a scenario one time slot at a time.
+part isolation
+
 import random { Rng }
 import ./network { Network, decision_is_backed }
 import ./pacer { Pacer }
 import ./packet { Change, Channel, Packet }
 import ./radio { Radio }
 import ./scenario { Scenario }
-import ./sensor { Reaction }
+import ./sensor { Reaction, Sensor }
 import ./voters { SensorId }
 
 pub type Power = on | restarting(since_slot: Size) | dead
@@ -48,6 +50,12 @@ pub type Simulation {
   // Sensors propose only what the scenario lists for their change.
   claim every proposal: (Change, Channel) {
     if @network.proposals().has(proposal) { @scenario.lists(proposal.0, proposal.1) }
+  }
+
+  // With no fading, no bit gets into a region that's linked to no living sensor outside it.
+  claim @radio.field.fading == @scenario.field.fading
+  claim every region: SpecSet<SensorId> {
+    if is_sealed(region, @scenario, @radio) { has_only_own_bits(region, @network.sensors) }
   }
 
   // The scenario stays as it was given, and no decision is ever forgotten or altered.
@@ -118,11 +126,15 @@ pub fn Simulation.step(edit self, observe: fn(SensorId, Event)) {
 
   var on_air = List.filled<Size?>(@power.size, none)
   for id in awake {
+    invariant @has_local_air(on_air)
+
     @propose(id, observe)
     on_air[id] = @transmit(id, observe)
   }
 
   for id in awake {
+    invariant @has_local_air(on_air)
+
     @listen(id, on_air, observe)
     @tally(id, observe)
   }
@@ -153,6 +165,10 @@ fn Simulation.propose(edit self, id: SensorId, observe: fn(SensorId, Event)) {
 // Returns the position of the packet in the air, or none if the sensor listens.
 fn Simulation.transmit(edit self, id: SensorId, observe: fn(SensorId, Event)) -> Size? {
   proved require id < @power.size, @power[id] == :on
+  claim (old @network.air).is_prefix_of(@network.air)
+  claim if result is some(position) {
+    position < @network.air.size and is_local(@network.air[position], id, @scenario, @radio)
+  }
 
   current = @change_of(id)
   change = try @pacers[id].next_slot(current, edit @rng)
@@ -163,6 +179,7 @@ fn Simulation.transmit(edit self, id: SensorId, observe: fn(SensorId, Event)) ->
 
 fn Simulation.listen(edit self, id: SensorId, on_air: [Size?], observe: fn(SensorId, Event)) {
   proved require id < @power.size, @power[id] == :on
+  proved require @has_local_air(on_air)
 
   match @radio.listen(id, other => on_air[other] is not none) {
     :silence => {}
