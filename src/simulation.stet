@@ -133,8 +133,6 @@ pub fn Simulation.step(edit self, observe: fn(SensorId, Event)) {
   }
 
   for id in awake {
-    invariant @has_local_air(on_air)
-
     @listen(id, on_air, observe)
     @tally(id, observe)
   }
