@@ -13,11 +13,12 @@ slot, with collisions, fading links and resets, and shows how evidence of a majo
     tmp/floods --columns 4 --rows 1 --dead 2 --dead 3   # half is not a majority
     tmp/floods --columns 3 --rows 1 --trace       # every packet, with its bitmap
     tmp/floods --fading 8 --resets 0.02 --runs 100      # how it goes over 100 seeds
+    tmp/floods --site river.csv --range 500 ford:15,weir:20   # real places, with names
     tmp/floods --help
 
 It exits with 0 if the field *settled*, which means that every living sensor decided every change.
-It exits with 1 if the slots ran out first, and with 2 for a wrong command line. A field of 10,000
-sensors takes about 20 seconds and 50 MB.
+It exits with 1 if the slots ran out first, and the report then says who is still waiting. It exits
+with 2 for a wrong command line or site. A field of 10,000 sensors takes about 20 seconds and 50 MB.
 
     $ tmp/floods --columns 6 --rows 4
     24 sensors in a field of 6 by 4, with 5.3 neighbors on average. A majority is 13.
@@ -47,6 +48,35 @@ sensors takes about 20 seconds and 50 MB.
 
     Settled in 73 slots: 334 packets sent, 677 receptions, 211 collisions, 1 reset.
 
+## A real site, and who is cut off
+
+`--site FILE` puts the sensors at their real places, in meters east and north. It needs `--range`,
+in meters too. `--coverage` replaces the run, for a site or a grid. It shows the *groups* of living
+sensors that are joined by chains of links, each at most the range long, and which single deaths
+would hurt. It exits with 0 if one group is a majority and holds every living sensor, and else with 1.
+
+    $ cat river.csv
+    name,x,y
+    ford,0,0
+    hide,300,400
+    oak,700,400
+    ridge,1000,100
+    pan,1400,100
+    weir,1400,450
+    kopje,-2000,900
+    $ tmp/floods --site river.csv --range 500 --coverage
+    7 sensors at the site, with 1.4 neighbors on average. A majority is 4.
+    Group of 6, a majority: ford, hide, oak, ridge, pan, weir
+    Group of 1: kopje
+    Losing hide cuts off 1 sensor.
+    Losing oak leaves no majority.
+    Losing ridge leaves no majority.
+    Losing pan cuts off 1 sensor.
+
+Coverage ignores fading, which in a run can carry a packet a little beyond the range. For 10,000
+sensors it takes about a tenth of a second. Time and memory follow the number of pairs within twice
+the range, so 10,000 sensors that are all that close take about 10 seconds and 3 GB.
+
 ## What's proved
 
 These hold for any number of sensors, however packets are lost, repeated, delayed or reordered, and
@@ -73,6 +103,9 @@ The proofs are about the code that the simulator runs, and not about a separate 
 - The full membership is the whole field, and a dead sensor never votes or decides.
 - A decided channel is one that the scenario lists for that change.
 - A sensor that's resetting has lost its pacing, and every bit that isn't in its flash.
+- With `--fading 0`, if some sensors are at most half of the members, and none is linked to a living
+  sensor outside them, then none of them ever decides. That the links are the pairs within range, and
+  that `--coverage` finds the groups that they form, is only tested.
 
 ## What's only tested
 
@@ -84,14 +117,19 @@ at run time.
 |-|-|
 | That the field decides, and how fast: retries, taking over from a lost proposer, catching up | Runs in calm and stormy fields, and the pacer's repeats and waits one by one |
 | Path loss, the horizon, collisions and capture | Against a plain model, for every listener |
-| Where sensors stand, how links fade and how often sensors reset | By their statistics |
+| Which sensors are within range | Against measuring every pair, and at decimal distances of just the range |
+| Reading a site, and finding sensors by name | Examples, and generated numbers |
+| The groups of `--coverage` | Examples, and against who decides in runs with no fading |
+| What `--coverage` says of each loss | Against the groups shown when that sensor is dead too, and against a plain search of every graph of six nodes |
+| Where a grid's sensors stand, how links fade and how often sensors reset | By their statistics |
 | That a slot hands each sensor what the radio gave it, tallies it and paces it | By replaying a run's events on a separate radio, sensors and pacers |
-| The order of ballots, what counts as news, who proposes what and when, how long a reset takes, and when a field has settled | Examples |
+| The order of ballots, what counts as news, who proposes what and when, how long a reset takes, when a field has settled, and who is still waiting | Examples |
 | That each option reaches the run, and the exit codes | Examples, through the real `main` |
 | The totals, the milestones and a survey's figures | Against the same run's trace |
 | The wording of the report, the trace and the maps | Exact examples, including the run above |
 | The built program | test/run.sh runs 2,500 sensors, and audits the bits in five traces |
 | That a field's shape, or many rivals, changes or dead sensors, can't make a slot far slower | test/scaling.sh times 40,000 sensors in each of those ways |
+| That a site of 10,000 starts and gives its coverage within seconds | test/sites.sh times eight shapes |
 
 ## Where things are in src/
 
@@ -99,5 +137,7 @@ at run time.
 |-|-|
 | A sensor's rules | voters, packet, sensor, and pacer for when to speak |
 | All the sensors, and why they agree | network has the claims, and agreement their proof |
-| The simulator | scenario, radio, record, and simulation, which has the claims about a run |
-| The command | main, options, report, maps, slot_log, survey |
+| Where sensors stand | layout, site, places |
+| The simulator | scenario, radio, record, and simulation, which has the claims about a run, with isolation for one's proof |
+| Who is cut off | coverage, splits |
+| The command | main, options, labels, report, maps, chart, slot_log, survey |

@@ -19,21 +19,22 @@ import ./voters { SensorId }
 // north. They're numbered in that order, and a SENSOR is a name or a number.
 pub data Options {
   changes: List<Proposals>,
-  site: cli.File?,  // where the sensors stand, in place of a grid
+  site: cli.File?,     // where the sensors stand, in place of a grid
   columns: Positive?,  // sensors in each row (12 by default)
-  rows: Positive?,  // rows of sensors (8 by default)
-  range: Distance?,  // how far a signal carries: meters at a site, or grid steps (1.6 by default)
-  fading: Decibels = 4.0,  // how much a link's strength wanders
-  capture: Decibels = 3.0,  // the margin by which a signal survives a collision
-  resets: Chance = 0.001,  // each sensor's chance of a reset in each slot
-  downtime: Positive = 10,  // how long a reset takes
-  dead: List<Label>,  // a member that never runs
+  rows: Positive?,     // rows of sensors (8 by default)
+  // how far a signal carries: in grid steps (1.6 by default), or meters at a site
+  range: Distance?,
+  fading: Decibels = 4.0,    // how much a link's strength wanders
+  capture: Decibels = 3.0,   // the margin by which a signal survives a collision
+  resets: Chance = 0.001,    // each sensor's chance of a reset in each slot
+  downtime: Positive = 10,   // how long a reset takes
+  dead: List<Label>,         // a member that never runs
   slots: Positive = 10_000,  // give up after this many slots
-  seed: Int = 1,  // the same seed gives the same run
-  maps: Size = 6,  // how many maps to draw of each change
-  trace: Bool,  // print every packet, collision and reset instead
-  runs: Positive?,  // sum up this many runs instead, with seeds that count up
-  coverage: Bool,  // show who is cut off instead, and whose loss would cut others off
+  seed: Int = 1,             // the same seed gives the same run
+  maps: Size = 6,            // how many maps to draw of each change
+  trace: Bool,               // print every packet, collision and reset instead
+  runs: Positive?,           // sum up this many runs instead, with seeds that count up
+  coverage: Bool,            // show who is cut off instead, and whose loss would cut others off
 }
   where runs is none or not trace, "--trace shows one run, so it can't go with --runs",
     not coverage or (runs is none and not trace), "--coverage can't go with --trace or --runs",
@@ -42,6 +43,7 @@ pub data Options {
 
 pub Options is cli.Cli {
   changes as "CHANGE",
+  site as "--site FILE",
   range as "--range DISTANCE",
   fading as "--fading DB",
   capture as "--capture DB",
