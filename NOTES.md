@@ -1,7 +1,13 @@
 # Notes
 
 ## Open questions
-None.
+1. May the installer leave a count in flash of the updates that wiped the sensor's votes on its
+   current change? We assume so, since it's neither a ballot nor a packet. A sensor that forgot its
+   votes and voted again could break rule 3, so it *abstains* from that change (see Updates). With no
+   count, every updated sensor would have to, and the ticket's first case has one that votes.
+2. Is it acceptable that updates can stall a change for good? It can happen once the living sensors
+   that don't abstain are no majority, which in a field of one or two takes a single update. We keep
+   rule 3, and the run ends as "Not settled". Carrying the votes over would avoid it.
 
 ## Rules that must always hold
 1. Voter bits from different changes, ballots or phases are never merged.
@@ -9,10 +15,12 @@ None.
 3. No two sensors decide different settings for the same change.
 4. A sensor is never counted as accepting a ballot that it didn't accept.
 5. A decided setting is one that some sensor proposed for that change.
-6. A sensor never forgets or alters a decision, even when it resets.
+6. A sensor never forgets or alters a decision, even when it resets or is updated.
 7. With `--fading 0`, a sensor outside a majority group never decides, whatever the seed.
 8. What `--coverage` says of losing a sensor agrees with the groups that it shows when that sensor
    is dead too.
+9. A sensor does nothing while it's down for an update.
+10. Without `--update`, every run is as it was before that option.
 
 ## Other rules
 - A setting is a channel number. A decision is only recorded, and nobody retunes.
@@ -30,9 +38,9 @@ None.
 - A sensor that hasn't voted on its current change sends a beacon, which has no bits set.
 - Bits beyond a majority are merged, but aren't news, so a trace calls them "nothing new".
 - A proposer starts as soon as it has decided the change before. It keeps its proposal through a
-  reset. A proposal that loses is dropped, and isn't tried for the next change.
+  reset or an update. A proposal that loses is dropped, and isn't tried for the next change.
 - A proposer starts a higher ballot after about 60 slots without news. The wait doubles each round,
-  and a reset restarts it.
+  and a reset or an update restarts it.
 - If all of a change's proposers are dead, it stays undecided, and so do the changes after it.
 - A listener gets the strongest signal if it's audible and beats all the others together by more than
   the capture margin. Identical packets collide like any others.
@@ -47,6 +55,25 @@ None.
 - The report's average of neighbors counts dead sensors too.
 - Directly above "Not settled", a report lists the living sensors that haven't decided every change,
   in order. After ten, it only counts the rest. With nobody living, the line is left out.
+
+### Updates
+- `--update SENSOR@SLOT` happens at the start of that slot, in place of any reset. SLOT is digits, and
+  1 or more. The same sensor and slot count once, even by name and by number.
+- The sensor is down for `--downtime` slots from that slot, even if it was already down. It keeps its
+  decisions, each with its majority of acceptances, and loses every other ballot and packet.
+- If it had voted on its first undecided change, it abstains from that change: it never sets its bit
+  again, but still merges and passes on the others' bits, and decides on a majority of them. Bits
+  that it set before still count wherever they've spread. It votes again from the next change.
+- A sensor that hadn't voted on that change lost nothing, and votes as usual.
+- A proposer that abstains first waits about 60 slots without news, and then starts a ballot above
+  any that it has heard since. That needs a majority without its own bit.
+- If it has heard nothing of its old ballot, the new one may be written the same. They're still two
+  ballots, whose bits are never merged, and the newer wins.
+- A trace says "is updated", and a map shows it as it would a resetting sensor. It isn't counted as a
+  reset. With `--update`, a report's last line ends with the number that happened.
+- A run doesn't wait for an update, nor for a sensor that's down and has decided every change.
+- `--runs` makes the same updates in each run. `--coverage` checks them, and otherwise ignores them.
+- A malformed update, an unknown sensor and a dead one are refused with 2.
 
 ### Sites
 - A site's file has the header `name,x,y`, and then each sensor's name and its meters east and north.
