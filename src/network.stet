@@ -1,6 +1,6 @@
 // All the sensors, and the packets that they've sent. Nothing else can change a sensor in here or
 // make up a packet, but a caller may lose, repeat, delay and reorder packets as it likes. So the
-// claims on Network hold for every radio, schedule and pattern of resets.
+// claims on Network hold for every radio, schedule and pattern of resets and updates.
 part agreement
 
 import ./packet { Ballot, Change, Channel, Packet, no_ballot }
@@ -151,6 +151,18 @@ pub fn Network.reset(edit self, id: SensorId) {
     and identical(@sensors[id].held, @sensors[id].last_vote)
 
   @sensors[id].reset()
+}
+
+pub fn Network.update(edit self, id: SensorId) {
+  claim every voter: SensorId {
+    if @sensors[id].has_bit(voter) { (old @sensors[id]).has_bit(voter) }
+  }
+
+  claim @differs_only_at(old self, id) and identical(@proposals(), (old self).proposals())
+  claim identical(@sensors[id].decisions, old @sensors[id].decisions)
+  claim @sensors[id].held.phase == :beacon
+
+  @sensors[id].update()
 }
 
 pub fn Network.clear_air(edit self) { @air.clear() }

@@ -6,8 +6,9 @@ pub type Channel = Size
 // Changes are numbered from 0, and each has its own run of Paxos.
 pub type Change = Size
 
-// The proposer breaks ties, so no two sensors ever start the same ballot.
-pub data Ballot { round: Size, proposer: SensorId }
+// The proposer breaks ties, so no two sensors ever start the same ballot. An update can make it
+// forget which rounds it has used, so its `wipes` keep it from starting the same one twice.
+pub data Ballot { round: Size, proposer: SensorId, wipes: Size = 0 }
 
 pub Ballot is Ordered
 

@@ -12,6 +12,7 @@ pub type Sensor {
   pub readonly accepted_in: Ballot = no_ballot,
   pub readonly accepted_channel: Channel = 0,
   pub readonly decisions: List<Packet> = [],  // The certificate for each decided change.
+  pub readonly wipes: Size = 0,  // How many updates have erased `last_vote` during this change.
 
   // The best packet so far, with all the bits that were heard for it. A reset goes back to
   // `last_vote`.
@@ -68,6 +69,10 @@ pub spec fn Sensor.has_bit(self, voter: SensorId) -> Bool {
 // This sensor will accept no ballot below this one.
 pub fn Sensor.promised(self) -> Ballot { @last_vote.ballot }
 
+// A sensor that has forgotten its votes could break a promise or hide an acceptance. So until it
+// decides this change, it goes through the same steps as a voter, but never sets its own bit.
+pub fn Sensor.is_abstaining(self) -> Bool { @wipes > 0 }
+
 // The first change that this sensor hasn't decided, which is the only one that it votes on.
 pub fn Sensor.change(self) -> Change { @decisions.size }
 
@@ -79,14 +84,14 @@ pub fn Sensor.packet_for(self, change: Change) -> read Packet {
   if change < @change() { @decisions[change] } else { @held }
 }
 
-// Starts a ballot above all that this sensor has voted in.
+// Starts a ballot above all that this sensor remembers voting in.
 pub fn Sensor.propose(edit self, channel: Channel) {
-  claim every id: Int { @held.voters.has(id) == (id == @id) }
+  claim every id: Int { @held.voters.has(id) == (id == @id and @wipes == 0) }
   claim @held.phase == :prepare and @held.ballot > (old self).promised()
   claim @held.ballot.proposer == @id and identical(@last_vote, @held)
   claim @held.channel == if @accepted_in == no_ballot { channel } else { @accepted_channel }
 
-  ballot = Ballot { round: @promised().round + 1, proposer: @id }
+  ballot = Ballot { round: @promised().round + 1, proposer: @id, wipes: @wipes }
   @vote_for(Packet {
     change: @change(),
     ballot,
@@ -106,6 +111,11 @@ pub fn Sensor.hear(edit self, packet: Packet) -> Reaction {
     }
   }
 
+  // So did its own, if an update has wiped its votes.
+  claim if @wipes > 0 and @held.voters.has(@id) {
+    supplies_bit(old @held, @held, @id) or supplies_bit(packet, @held, @id)
+  }
+
   // It drops a packet that's outranked or about another change, and takes up any other.
   claim if packet.change != @change() or is_outranked(packet, old @held) {
     identical(self, old self)
@@ -115,11 +125,12 @@ pub fn Sensor.hear(edit self, packet: Packet) -> Reaction {
     }
   }
 
-  // It votes in each ballot and phase that it takes up, unless that comes as a certificate.
+  // It votes in each ballot and phase that it takes up, unless that comes as a certificate or
+  // an update has wiped its votes.
   claim if @held.is_compatible(old @held) or packet.is_certificate() {
     @has_same_flash(old self)
   } else {
-    identical(@last_vote, @held) and @held.voters.has(@id)
+    identical(@last_vote, @held) and (@held.voters.has(@id) or @wipes > 0)
   }
 
   if packet.change > @change() { return :sender_ahead }
@@ -155,6 +166,7 @@ pub spec fn Sensor.has_same_flash(self, other: Sensor) -> Bool {
     and @accepted_in == other.accepted_in
     and @accepted_channel == other.accepted_channel
     and identical(@decisions, other.decisions)
+    and @wipes == other.wipes
 }
 
 spec fn supplies_bit(source: Packet, merged: Packet, id: Int) -> Bool {
@@ -172,12 +184,15 @@ pub fn Sensor.tally(edit self) -> Outcome {
 
   claim if result == :waiting { identical(self, old self) } else { identical(@last_vote, @held) }
   claim if result == :decided { @held.phase == :beacon }
+  claim @wipes == if result == :decided { 0 } else { old @wipes }
 
-  // A ballot's proposer, and nobody else, asks for acceptances once a majority has promised.
+  // A ballot's proposer, and nobody else, asks for acceptances once a majority has promised, unless
+  // an update has made it forget the ballot.
   claim (result == :opened_acceptance)
     == (old @held.phase == :prepare
       and 2 * old @held.voters.count > @members
-      and old @held.ballot.proposer == @id)
+      and old @held.ballot.proposer == @id
+      and old @held.ballot.wipes == old @wipes)
 
   // What it then sends asks for that ballot, and for the channel that the promises carried.
   claim if result == :opened_acceptance {
@@ -188,18 +203,20 @@ pub fn Sensor.tally(edit self) -> Outcome {
 
   // Promises are never carried over as acceptances.
   claim if result == :opened_acceptance {
-    every id: Int { @held.voters.has(id) == (id == @id) }
+    every id: Int { @held.voters.has(id) == (id == @id and @wipes == 0) }
   }
 
   if @held.is_certificate() {
     @decisions.push(replace(edit @held, Packet.beacon(@change() + 1, @members)))
     @last_vote = @held
     @accepted_in = no_ballot
+    @wipes = 0
     return :decided
   }
 
   // Two majorities of one ballot can report different channels, so only the proposer's counts.
-  if @held.is_mandate() and @held.ballot.proposer == @id {
+  // It leaves a ballot from before a wipe alone, since it may have opened that one already.
+  if @held.is_mandate() and @held.ballot.proposer == @id and @held.ballot.wipes == @wipes {
     @vote_for(Packet { ..@held, phase: :accept, accepted_in: no_ballot, voters: Voters(@members) })
     return :opened_acceptance
   }
@@ -214,6 +231,19 @@ pub fn Sensor.reset(edit self) {
   @held = @last_vote
 }
 
+// New firmware, with the decisions put back. All that's left of any votes is that there were some.
+pub fn Sensor.update(edit self) {
+  claim identical(@decisions, old @decisions)
+  claim @held.phase == :beacon and @accepted_in == no_ballot and @accepted_channel == 0
+  claim @wipes == old @wipes + if old @last_vote.phase == :beacon { 0 } else { 1 }
+
+  if @last_vote.phase != :beacon { @wipes += 1 }
+  @last_vote = Packet.beacon(@change(), @members)
+  @held = @last_vote
+  @accepted_in = no_ballot
+  @accepted_channel = 0
+}
+
 // A certificate ranks first, then the higher ballot, and then accept over prepare.
 fn Sensor.outranks(self, packet: Packet) -> Bool {
   if @held.is_certificate() { return true }
@@ -224,7 +254,8 @@ fn Sensor.outranks(self, packet: Packet) -> Bool {
   }
 }
 
-// Writes the vote to flash, sets this sensor's bit, and holds the packet in place of the old one.
+// Writes the vote to flash, sets this sensor's bit unless it abstains, and holds the packet in
+// place of the old one.
 fn Sensor.vote_for(edit self, take packet: Packet) {
   require packet.change == @change(), packet.voters.members == @members
   require packet.ballot >= @promised()
@@ -237,7 +268,7 @@ fn Sensor.vote_for(edit self, take packet: Packet) {
     packet.report_acceptance(@accepted_in, @accepted_channel)
   }
 
-  packet.voters.add(@id)
+  if not @is_abstaining() { packet.voters.add(@id) }
   @last_vote = packet
   @held = packet
 }

@@ -106,3 +106,78 @@ test "a certificate isn't displaced before it's tallied" {
   expect sensor.hear(packet_of(each(:prepare, :accept), ballot(2, 3), 15, [3])) == :sender_behind
   expect sensor.tally() == :decided and sensor.decisions[0].ballot == ballot(1, 0)
 }
+
+// It has decided change 0, and accepted channel 20 for change 1.
+fn midway() -> Sensor {
+  var sensor = Sensor(2, 5)
+  _ = sensor.hear(packet_of(:accept, ballot(1, 0), 15, [0, 1, 4]))
+  _ = sensor.tally()
+  _ = sensor.hear(Packet { ..packet_of(:accept, ballot(3, 4), 20, [4]), change: 1 })
+  sensor
+}
+
+test "an update keeps the decisions, and no other ballot or packet" {
+  var sensor = midway()
+  sensor.update()
+  beacon = Packet.beacon(1, 5)
+  expect sensor == Sensor {
+    id: 2,
+    members: 5,
+    decisions: midway().decisions,
+    wipes: 1,
+    last_vote: beacon,
+    held: beacon,
+  }
+}
+
+test "an update changes nothing for a sensor that hasn't voted on its change" {
+  var sensor = Sensor(2, 5)
+  sensor.update()
+  expect sensor == Sensor(2, 5)
+
+  _ = sensor.hear(packet_of(:accept, ballot(1, 0), 15, [0, 1]))
+  expect sensor.tally() == :decided
+  sensor.update()
+  _ = sensor.hear(Packet { ..packet_of(:prepare, ballot(1, 0), 20, [0]), change: 1 })
+  expect sensor.held.voters.list() == [0, 2]
+}
+
+test "a sensor whose votes were wiped passes on bits without its own, until the next change" {
+  var sensor = Sensor(2, 5)
+  _ = sensor.hear(packet_of(each(:prepare, :accept), ballot(1, 0), 15, [0]))
+  sensor.update()
+  if each(false, true) { sensor.update() }
+  sensor.reset()
+
+  expect sensor.hear(packet_of(:prepare, ballot(1, 4), 20, [4])) == :learned
+  expect sensor.held.voters.list() == [4] and sensor.held.accepted_in == no_ballot
+  expect sensor.hear(packet_of(:accept, ballot(1, 4), 20, [3, 4])) == :learned
+  expect sensor.tally() == :waiting
+  expect sensor.hear(packet_of(:accept, ballot(1, 4), 20, [1, 4])) == :learned
+  expect sensor.tally() == :decided and sensor.decisions[0].voters.list() == [1, 3, 4]
+
+  _ = sensor.hear(Packet { ..packet_of(:prepare, ballot(1, 0), 26, [0]), change: 1 })
+  expect sensor.held.voters.list() == [0, 2]
+}
+
+test "a proposer whose votes were wiped opens only a ballot that it has started since" {
+  var sensor = Sensor(4, 5)
+  for _ in 0..each(1, 2) {
+    sensor.propose(20)
+    forgotten = copy sensor.held.ballot
+    sensor.update()
+    var twin = copy sensor
+    twin.propose(20)
+    expect twin.held.ballot > forgotten
+
+    _ = sensor.hear(packet_of(:prepare, forgotten, 20, [0, 1, 2]))
+    expect sensor.tally() == :waiting
+    sensor.update()
+  }
+
+  sensor.propose(20)
+  _ = sensor.hear(packet_of(:prepare, sensor.held.ballot, 20, [0, 1]))
+  expect sensor.tally() == :waiting
+  _ = sensor.hear(packet_of(:prepare, sensor.held.ballot, 20, [2]))
+  expect sensor.tally() == :opened_acceptance and sensor.held.voters.count == 0
+}
