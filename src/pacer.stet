@@ -74,7 +74,14 @@ pub fn Pacer.next_slot(edit self, current: Change, edit rng: Rng) -> Change? {
 }
 
 // For a sensor that has a channel to propose. It starts at once unless a ballot is under way.
-pub fn Pacer.should_propose(self, promised: Ballot, edit rng: Rng) -> Bool {
-  if promised == no_ballot { return true }
-  @quiet_slots > first_patience * 2.pow(promised.round - 1) and rng.chance(retry_chance)
+// A sensor that abstains knows that one was, even before it hears of it again.
+pub fn Pacer.should_propose(
+  self,
+  promised: Ballot,
+  edit rng: Rng,
+  is_abstaining: Bool = false,
+) -> Bool {
+  if promised == no_ballot and not is_abstaining { return true }
+  round = if promised == no_ballot { 1 } else { promised.round }
+  @quiet_slots > first_patience * 2.pow(round - 1) and rng.chance(retry_chance)
 }

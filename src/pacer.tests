@@ -103,3 +103,11 @@ test "a proposer's patience ends 60, 120 or 240 slots after the last news" {
   _ = pacer.run(1)
   expect pacer.would_retry(round)
 }
+
+test "a proposer that abstains waits 60 slots, even if it has heard of no ballot" {
+  var pacer = Pacer(), rng = random.new(1)
+  slots = each(60, 61)
+  _ = pacer.run(slots)
+  tries = List.filled_by(200, _ => pacer.should_propose(no_ballot, edit rng, is_abstaining: true))
+  expect tries.has(true) == (slots == 61)
+}

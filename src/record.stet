@@ -14,6 +14,7 @@ pub data Record {
   heard: Size = 0,
   collisions: Size = 0,
   resets: Size = 0,
+  updates: Size = 0,
 }
 
 // How far one change got. Both lists are in order of time.
@@ -42,6 +43,7 @@ pub fn Record.of(scenario: Scenario) -> Record {
 fn Record.note(edit self, sensor: SensorId, event: Event) {
   match event {
     :reset => @resets += 1
+    :updated => @updates += 1
     :sent(_) => @sent += 1
     :collision => @collisions += 1
     :heard(_, _) => @heard += 1

@@ -1,8 +1,9 @@
 // Shorthands that several modules' tests share.
+import random
 import ./layout { Positive }
 import ./packet { Ballot, Channel, Packet, Phase }
 import ./radio { Distance, Field }
-import ./scenario { Contest, Scenario }
+import ./scenario { Contest, Scenario, Update }
 import ./site { Site }
 import ./voters { SensorId, Voters }
 
@@ -17,6 +18,11 @@ pub fn packet_of(phase: Phase, ballot: Ballot, channel: Channel, ids: [SensorId]
 
 pub fn contest(rivals: [(SensorId, Channel)]) -> Contest {
   Contest { rivals: Map.of_pairs(rivals) }
+}
+
+// Each pair is a sensor and a slot.
+pub fn updates_of(pairs: [(SensorId, Positive)]) -> Set<Update> {
+  Set.of(pairs.map(((sensor, slot)) => Update { sensor, slot }))
 }
 
 // Sensor 0 proposes channel 15, and nothing fades or fails.
@@ -43,6 +49,17 @@ pub fn stormy(seed: Int) -> Scenario {
     max_slots: 5000,
     seed,
   }
+}
+
+// The same as `stormy`, and five living sensors are each updated three times in the first 300
+// slots. The other six are no majority, so some seeds never settle.
+pub fn stormy_with_updates(seed: Int) -> Scenario {
+  var rng = random.new(seed), updates = Set<Update>()
+  for sensor in [0, 2, 5, 7, 11] {
+    for _ in 0..3 { updates.add(Update { sensor, slot: rng.between(1, 300) }) }
+  }
+
+  Scenario { ..stormy(seed), updates, max_slots: 1000 }
 }
 
 // The same as `calm`, at a site. Each sensor is a word, as in "ford,0,0 hide,300,400".

@@ -11,12 +11,16 @@ pub type Chance = F64 where 0.0 <= it <= 1.0, "must be from 0 to 1"
 // Each starts once it has decided the change before.
 pub data Contest { rivals: Map<SensorId, Channel> }
 
+// New firmware for a sensor, at the start of a slot.
+pub data Update { sensor: SensorId, slot: Positive }
+
 pub data Scenario {
   field: Field,
   contests: List<Contest>,
   dead: List<SensorId>,  // These never run, but still count as members.
+  updates: Set<Update> = Set(),
   reset_chance: Chance,  // For each sensor, in each slot.
-  downtime: Positive,    // How many slots a reset takes.
+  downtime: Positive,    // How many slots a reset or an update takes.
   max_slots: Positive,
   seed: Int,
 }

@@ -6,7 +6,7 @@ import ./network { Network, decision_is_backed }
 import ./pacer { Pacer }
 import ./packet { Change, Channel, Packet }
 import ./radio { Radio }
-import ./scenario { Scenario }
+import ./scenario { Scenario, Update }
 import ./sensor { Reaction, Sensor }
 import ./voters { SensorId }
 
@@ -15,6 +15,7 @@ pub type Power = on | restarting(since_slot: Size) | dead
 // Something that one sensor did.
 pub type Event =
   | reset
+  | updated
   | proposed(read Packet)
   | sent(read Packet)
   | collision
@@ -141,6 +142,14 @@ pub fn Simulation.step(edit self, observe: fn(SensorId, Event)) {
 fn Simulation.update_power(edit self, id: SensorId, observe: fn(SensorId, Event)) {
   claim every other, power in old @power { other == id or @power[other] == power }
 
+  if @scenario.updates.has(Update { sensor: id, slot: @slot }) and @power[id] != :dead {
+    @power[id] = :restarting(@slot)
+    @network.update(id)
+    @pacers[id] = Pacer()
+    observe(id, :updated)
+    return
+  }
+
   if @power[id] is :restarting(since) and @slot - since >= @scenario.downtime { @power[id] = :on }
   if @power[id] == :on and @rng.chance(@scenario.reset_chance) {
     @power[id] = :restarting(@slot)
@@ -154,7 +163,9 @@ fn Simulation.propose(edit self, id: SensorId, observe: fn(SensorId, Event)) {
   proved require id < @power.size, @power[id] == :on
 
   channel = @scenario.wish(id, @change_of(id)) else return
-  if not @pacers[id].should_propose(@network.sensors[id].promised(), edit @rng) { return }
+  (promised, is_abstaining) =
+    (@network.sensors[id].promised(), @network.sensors[id].is_abstaining())
+  if not @pacers[id].should_propose(promised, edit @rng, is_abstaining) { return }
   @network.propose(id, channel)
   @pacers[id].note_news()
   observe(id, :proposed(@network.sensors[id].held))

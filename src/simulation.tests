@@ -1,6 +1,6 @@
 import ./packet { Channel }
 import ./radio { Field, Reception }
-import ./samples { calm, contest, stormy }
+import ./samples { calm, contest, stormy, stormy_with_updates, updates_of }
 import ./sensor { Sensor }
 
 fn finish(scenario: Scenario) -> Simulation {
@@ -208,6 +208,10 @@ fn Twin.follow(edit self, event: Event, scenario: Scenario, on_air: Map<SensorId
       @sensor.reset()
       @pacer = Pacer()
     }
+    :updated => {
+      @sensor.update()
+      @pacer = Pacer()
+    }
     :proposed(packet) => {
       channel = scenario.contests[change].rivals.get(@sensor.id)
       @sensor.propose(channel else panic("only a change's rivals propose"))
@@ -232,8 +236,8 @@ fn Twin.follow(edit self, event: Event, scenario: Scenario, on_air: Map<SensorId
   }
 }
 
-test "the events tell all that happens to each sensor and its pacer" {
-  scenario = stormy(each(1..6))
+// Runs the scenario to its end, checking each slot's events against the twins.
+fn finish_with_twins(scenario: Scenario) -> Simulation {
   var simulation = Simulation(scenario)
   var twins = List.filled_by(12, id => Twin { sensor: Sensor(id, 12), pacer: Pacer() })
   while not simulation.is_over() {
@@ -241,7 +245,10 @@ test "the events tell all that happens to each sensor and its pacer" {
     var on_air = Map<SensorId, Packet>()
     simulation.step((id, event) => {
       if event is :sent(packet) { on_air[id] = packet }
-      if event is not :reset | :proposed(_) { twins[id].pace(slot, on_air.get(id)?.change) }
+      if event is not :reset | :updated | :proposed(_) {
+        twins[id].pace(slot, on_air.get(id)?.change)
+      }
+
       twins[id].follow(event, scenario, on_air)
     })
 
@@ -251,7 +258,15 @@ test "the events tell all that happens to each sensor and its pacer" {
     }
   }
 
-  expect simulation.is_settled()
+  simulation
+}
+
+test "the events tell all that happens to each sensor and its pacer" {
+  expect finish_with_twins(stormy(each(1..6))).is_settled()
+}
+
+test "the events tell all that happens in a run with updates" {
+  _ = finish_with_twins(stormy_with_updates(each(1..6)))
 }
 
 test "a proposer starts as soon as it has decided the change before, even through a reset" {
@@ -274,4 +289,83 @@ test "a change whose proposers are all dead holds up the changes after it" {
   stuck = finish(Scenario { ..calm(5, 1), contests, dead: [4] })
   expect not stuck.is_settled()
   expect stuck.channels() == [[11], [11], [11], [11], []]
+}
+
+test "an update comes in its slot, keeps the decisions, and stops the sensor for the downtime" {
+  scenario = stormy_with_updates(each(1..20))
+  var simulation = Simulation(scenario)
+  while not simulation.is_over() {
+    before = copy simulation.network.sensors
+    var updated = List<SensorId>(), active = List<SensorId>()
+    simulation.step((id, event) => if event is :updated {
+      updated.push(id)
+    } else {
+      active.push(id)
+    })
+
+    due = scenario.updates.filter(update => update.slot == simulation.slot)
+    expect updated == due.map(update => update.sensor).sorted()
+    for Update { sensor: id, slot } in scenario.updates {
+      if not (slot <= simulation.slot < slot + 7) { continue }
+      sensor = simulation.network.sensors[id]
+      expect not active.has(id) and sensor.decisions == before[id].decisions
+      expect sensor.held.phase == :beacon and simulation.pacers[id] == Pacer()
+    }
+  }
+}
+
+test "an update takes the place of a reset, and starts the downtime again" {
+  updates = updates_of([(0, 1), (0, 6), (0, 9)])
+  var simulation = Simulation(Scenario { ..calm(1, 1), reset_chance: 1.0, downtime: 3, updates })
+  var events = List<Text>()
+  for slot in 1..=12 {
+    simulation.step(
+      (_, event) => events.push("{slot} {if event is :updated { "update" } else { "other" }}")
+    )
+  }
+
+  expect events == ["1 update", "4 other", "6 update", "9 update", "12 other"]
+}
+
+test "an update doesn't wake a dead sensor" {
+  simulation = finish(Scenario { ..calm(3, 1), dead: [2], updates: updates_of([(2, 1)]) })
+  expect simulation.power[2] == :dead and simulation.channels() == [[15], [15], []]
+}
+
+test "a line settles whenever its only proposer, or a sensor that joins its halves, is updated" {
+  updates = updates_of([(each(0, 2), each(1..60))])
+  simulation = finish(Scenario { ..calm(5, 1), updates })
+  expect simulation.is_settled() and simulation.channels().all(channels => channels == [15])
+}
+
+test "rivals settle every change, however often a minority is updated" (seed: u32) {
+  var rng = random.new(seed), ids = List.filled_by(12, id => id), updates = Set<Update>()
+  rng.shuffle(edit ids)
+  for sensor in ids[..5] {
+    for _ in 0..6 { updates.add(Update { sensor, slot: rng.between(1, 400) }) }
+  }
+
+  channels = finish(Scenario { ..stormy(seed), dead: [], updates }).channels()
+  expect channels[0] is [11 | 12, 13 | 14 | 15]
+  expect channels.all(decided => decided == channels[0])
+}
+
+test "a change stalls if most sensors lose their votes on it" {
+  simulation = finish(Scenario { ..calm(3, 1), updates: updates_of([(0, 3), (1, 3)]) })
+  expect simulation.slot == 5000 and simulation.waiting() == [0, 1, 2]
+}
+
+test "a proposer that's updated in its own ballot listens first, and then starts the next round" {
+  scenario = Scenario { ..calm(3, 1), updates: updates_of([(0, 3)]) }
+  var simulation = Simulation(scenario), started = List<(Int, Text)>()
+  while not simulation.is_over() {
+    slot = simulation.slot + 1
+    simulation.step((_, event) => {
+      if event is :proposed(packet) { started.push((slot, "{packet.ballot}")) }
+    })
+  }
+
+  expect started is [(1, "1.0"), (again, "2.0")] and again > 13 + 60
+  expect simulation.is_settled()
+    and simulation.network.sensors[0].decisions[0].voters.list() == [1, 2]
 }

@@ -22,6 +22,7 @@ pub fn run(scenario: Scenario, print: fn(Str)) -> Bool {
 fn action(event: Event, layout: Layout) -> Text {
   match event {
     :reset => "resets"
+    :updated => "is updated"
     :collision => "hears a collision"
     :heard(sender, reaction) => "hears {layout.name(sender)}, {remark(reaction)}"
     :proposed(packet) => "proposes {contents(packet)}"
