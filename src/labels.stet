@@ -1,7 +1,7 @@
 // Sensors as the command line gives them, before it's known which sensors there are.
-import ./layout { Layout }
+import ./layout { Layout, Positive }
 import ./packet { Channel }
-import ./scenario { Contest }
+import ./scenario { Contest, Update }
 import ./site { is_name }
 import ./voters { SensorId }
 
@@ -10,7 +10,14 @@ pub type Label = number(SensorId) | name(Text)
 // The proposals of one CHANGE, in the order given.
 pub type Proposals { channels: Map<Label, Channel> }
 
-pub type Mismatch = no_such_number(SensorId, last: Int) | no_such_name(Text) | listed_twice(Text)
+// One --update.
+pub type Visit { label: Label, slot: Positive }
+
+pub type Mismatch =
+  | no_such_number(SensorId, last: Int)
+  | no_such_name(Text)
+  | listed_twice(Text)
+  | updated_but_dead(Text)
 
 pub Mismatch is Shown {
   fn text(self) -> LogLine {
@@ -18,6 +25,7 @@ pub Mismatch is Shown {
       :no_such_number(id, last) => "there's no sensor {id}: they're numbered from 0 to {last}"
       :no_such_name(name) => "there's no sensor named {name}"
       :listed_twice(name) => "a change lists sensor {name} twice"
+      :updated_but_dead(name) => "sensor {name} is dead, so it can't be updated"
     }
   }
 }
@@ -39,6 +47,12 @@ pub fn Proposals.contest(self, layout: Layout) -> Contest {
   }
 
   Contest { rivals }
+}
+
+pub fn Visit.update(self, layout: Layout, dead: Set<SensorId>) -> Update {
+  sensor = @label.sensor(layout)
+  if dead.has(sensor) { fail Mismatch.updated_but_dead(layout.name(sensor)) }
+  Update { sensor, slot: @slot }
 }
 
 pub Label is Shown {
@@ -71,13 +85,30 @@ pub Proposals is FromText {
     var channels = Map<Label, Channel>()
     for part in text.split(',') {
       (before, after) = part.cut(':')
-      label: Label = if is_name(before) { :name(before) } else { :number(try parse_number(before)) }
+      label = try parse_label(before)
       if channels.has(label) { return none }
       channels[label] = try parse_number(try after)
     }
 
     Proposals { channels }
   }
+}
+
+pub Visit is Shown {
+  fn text(self) -> Text { "{@label}@{@slot}" }
+}
+
+pub Visit is FromText {
+  misfit = "must be SENSOR@SLOT, with a slot of 1 or more, as in 7@40"
+
+  fn read(text: Str) -> Visit? {
+    (before, after) = text.cut('@')
+    Visit { label: try parse_label(before), slot: try Positive.of(try (try after).to_u64()) }
+  }
+}
+
+fn parse_label(text: Str) -> Label? {
+  if is_name(text) { :name(text) } else { :number(try parse_number(text)) }
 }
 
 fn parse_number(digits: Str) -> Size? { Size.of(try digits.to_u64()) }

@@ -25,3 +25,22 @@ test "a label alone is a name or any integer from 0" {
   expect Label.read("cam-1") == :name("cam-1") and Label.read("+03") == :number(3)
   expect Label.read(each("", "-1", "1a", "a b", "1.0")) is none
 }
+
+test "an update is a sensor and a slot of 1 or more" {
+  expect Visit.read("cam-1@40") == Visit { label: :name("cam-1"), slot: 40 }
+  expect Visit.read("0@9223372036854775807") == Visit { label: :number(0), slot: Int.max_value() }
+  malformed = each(
+    "",
+    "5",
+    "5@",
+    "@5",
+    "5@0",
+    "5@-1",
+    "-1@5",
+    "5@1.5",
+    "5@1@2",
+    "5:1",
+    "5@9223372036854775808",
+  )
+  expect Visit.read(malformed) is none
+}

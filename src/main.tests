@@ -66,6 +66,10 @@ test "a wrong command line exits with 2, and says why" with scenarios {
     ("--coverage --trace", "--coverage can't go with"),
     ("--coverage --runs 2", "--coverage can't go with"),
     ("--coverage ford:15", "no sensor named ford"),
+    ("--update 5@0", "must be SENSOR@SLOT"),
+    ("--update 96@1", "there's no sensor 96"),
+    ("--coverage --update oak@1", "no sensor named oak"),
+    ("--coverage --update 5@1 --dead 5", "sensor 5 is dead"),
     ("--rows 0", "must be at least 1"),
     ("--range 0", "must be above 0"),
     ("--fading -1", "must be 0 or more"),
@@ -200,6 +204,7 @@ test "a wrong site, or a wrong command line for one, exits with 2 and says why" 
     (river, "--range 500 Ford:15", "no sensor named Ford"),
     (river, "--range 500 --dead dam", "no sensor named dam"),
     (river, "--range 500 --dead 7", "there's no sensor 7: they're numbered from 0 to 6"),
+    (river, "--range 500 --dead 2 --update oak@40", "sensor oak is dead"),
     (river, "--range 500 --site missing.csv", "no such file"),
     ("name,x,y\n", "--range 500", "no sensors"),
     ("name,x,y\nford,0,0\n\nford,300,400\noak,nan,0\n", "--range 500", "line 4"),
@@ -250,6 +255,7 @@ test "coverage says whose loss would cut others off, and exits with 1 if any is 
 
       """
     expect run_at(river, "--range 500 --coverage --dead kopje").exit_code == 0
+    expect run_at(river, "--range 500 --coverage --update oak@40") == run
   })
 }
 
@@ -264,5 +270,120 @@ test "a ring has no weak point" with scenarios {
       No single loss cuts anyone off.
 
       """
+  })
+}
+
+test "a trace shows each update once, and the sensor is down from the last" with scenarios {
+  arguments = "--columns 1 --rows 1 --resets 0 --downtime 3 "
+    + "--update 0@1 --update 0@1 --update 0@3 --trace"
+  with_tool(() => {
+    run = run_command(arguments)
+    expect run.exit_code == 0 and run.stdout == """
+      slot 1: sensor 0 is updated
+      slot 3: sensor 0 is updated
+      slot 6: sensor 0 proposes prepare change=0 ballot=1.0 channel=15 voters=1
+      slot 6: sensor 0 offers accept change=0 ballot=1.0 channel=15 voters=1
+      slot 7: sensor 0 sends accept change=0 ballot=1.0 channel=15 voters=1
+      slot 7: sensor 0 decides accept change=0 ballot=1.0 channel=15 voters=1
+
+      """
+  })
+}
+
+test "a report counts the updates that happened" with scenarios {
+  arguments = "--range 500 --fading 0 --resets 0 --dead kopje --maps 0 "
+    + "--update weir@1 --update hide@9000 ford:15"
+  with_tool(() => {
+    run = run_at(river, arguments)
+    expect run.exit_code == 0 and run.stdout == """
+      7 sensors at the site, with 1.4 neighbors on average. A majority is 4.
+
+      Change 0: channel 15, decided by 6 of 7
+        slot    1  sensor ford starts ballot 1.0 for channel 15
+        slot   31  sensor ford has a majority of promises for 1.0, and offers channel 15
+        slot   34  sensor ridge decides channel 15 on 4 acceptances of 1.0
+        slot   58  sensor ford decides channel 15 on 4 acceptances of 1.0
+
+      Settled in 58 slots: 50 packets sent, 61 receptions, 2 collisions, 0 resets, 1 update.
+
+      """
+  })
+}
+
+test "a map shows an updated sensor as resetting" with scenarios {
+  arguments = "--columns 3 --rows 1 --fading 0 --resets 0 --downtime 50 --update 2@1 --maps 2 0:15"
+  with_tool(() => {
+    run = run_command(arguments)
+    expect run.exit_code == 0 and run.stdout == """
+      3 sensors in a field of 3 by 1, with 1.3 neighbors on average. A majority is 2.
+
+      Change 0: channel 15, decided by 3 of 3
+        slot    1  sensor 0 starts ballot 1.0 for channel 15
+        slot    3  sensor 0 has a majority of promises for 1.0, and offers channel 15
+        slot    4  sensor 1 decides channel 15 on 2 acceptances of 1.0
+        slot   69  sensor 2 decides channel 15 on 2 acceptances of 1.0
+
+        slot 34     slot 69
+        ## ## --    ## ## ##
+
+      b3  holds promises from 3 tenths of the members, for the second rival (a, b, ...)
+      B3  the same for acceptances    b+  a majority
+      ##  decided    .  holds no votes    --  resetting    ><  dead
+
+      Settled in 69 slots: 13 packets sent, 14 receptions, 0 collisions, 0 resets, 1 update.
+
+      """
+  })
+}
+
+test "an update doesn't cost a sensor its decision" with scenarios {
+  arguments = "--columns 5 --rows 1 --fading 0 --resets 0 --update 2@42 --update 3@42 --maps 3 0:15"
+  with_tool(() => {
+    run = run_command(arguments)
+    expect run.exit_code == 0 and run.stdout == """
+      5 sensors in a field of 5 by 1, with 1.6 neighbors on average. A majority is 3.
+
+      Change 0: channel 15, decided by 5 of 5
+        slot    1  sensor 0 starts ballot 1.0 for channel 15
+        slot   29  sensor 0 has a majority of promises for 1.0, and offers channel 15
+        slot   38  sensor 2 decides channel 15 on 3 acceptances of 1.0
+        slot   91  sensor 0 decides channel 15 on 3 acceptances of 1.0
+
+        slot 30           slot 60           slot 91
+        A2 a+ a+ a+ a+    A4 A4 ## ## ##    ## ## ## ## ##
+
+      b3  holds promises from 3 tenths of the members, for the second rival (a, b, ...)
+      B3  the same for acceptances    b+  a majority
+      ##  decided    .  holds no votes    --  resetting    ><  dead
+
+      Settled in 91 slots: 46 packets sent, 48 receptions, 1 collision, 0 resets, 2 updates.
+
+      """
+  })
+}
+
+test "a survey makes the same updates in every run" with scenarios {
+  arguments = "--columns 1 --rows 1 --resets 0 --downtime 3 --update 0@1 --runs 3"
+  with_tool(() => {
+    run = run_command(arguments)
+    expect run.exit_code == 0 and run.stdout == """
+                  least  median  most
+      slots           5       5     5
+      ballots         1       1     1
+      packets         0       1     2
+      collisions      0       0     0
+      resets          0       0     0
+
+      3 of 3 runs settled.
+
+      """
+  })
+}
+
+test "an update that's due after the end doesn't change the run" with scenarios {
+  with_tool(() => {
+    plain = run_command(stormy_arguments).stdout
+    late = run_command("{stormy_arguments} --update 0@9223372036854775807").stdout
+    expect late == "{plain.trim_suffix(".\n")}, 0 updates.\n"
   })
 }

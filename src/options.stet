@@ -1,7 +1,7 @@
 // The command line, and the scenario that it describes.
 import cli
 import io
-import ./labels { Label, Proposals }
+import ./labels { Label, Proposals, Visit }
 import ./layout { Layout, Positive }
 import ./packet { Channel }
 import ./radio { Decibels, Distance, Field }
@@ -27,12 +27,13 @@ pub data Options {
   fading: Decibels = 4.0,    // how much a link's strength wanders
   capture: Decibels = 3.0,   // the margin by which a signal survives a collision
   resets: Chance = 0.001,    // each sensor's chance of a reset in each slot
-  downtime: Positive = 10,   // how long a reset takes
+  downtime: Positive = 10,   // how long a reset or an update takes
   dead: List<Label>,         // a member that never runs
+  updates: List<Visit>,      // new firmware for a sensor, which wipes all but its decisions
   slots: Positive = 10_000,  // give up after this many slots
   seed: Int = 1,             // the same seed gives the same run
   maps: Size = 6,            // how many maps to draw of each change
-  trace: Bool,               // print every packet, collision and reset instead
+  trace: Bool,               // print every packet, collision, reset and update instead
   runs: Positive?,           // sum up this many runs instead, with seeds that count up
   coverage: Bool,            // show who is cut off instead, and whose loss would cut others off
 }
@@ -49,7 +50,8 @@ pub Options is cli.Cli {
   capture as "--capture DB",
   resets as "--resets CHANCE",
   downtime as "--downtime SLOTS",
-  dead as "--dead SENSOR"
+  dead as "--dead SENSOR",
+  updates as "--update SENSOR@SLOT"
 }
 
 pub fn Options.scenario(self) -> Scenario {
@@ -66,10 +68,16 @@ pub fn Options.scenario(self) -> Scenario {
     fail cli.invalid("floods", "{mismatch}")
   }
 
+  dead_set = Set.of(dead)
+  updates = @updates.map(visit => visit.update(layout, dead_set)) catch mismatch {
+    fail cli.invalid("floods", "{mismatch}")
+  }
+
   Scenario {
     field: Field { layout, range: @range else 1.6, fading: @fading, capture: @capture },
     contests: if contests.is_empty() { [first_and_last(layout.members())] } else { contests },
     dead,
+    updates: Set.of(updates),
     reset_chance: @resets,
     downtime: @downtime,
     max_slots: @slots,

@@ -1,5 +1,5 @@
 import system { FakeDisk, FakeEnv }
-import ./samples { contest }
+import ./samples { contest, updates_of }
 
 with Fs, Disk, FileInfo, FileControl = FakeDisk.new()
 
@@ -50,4 +50,9 @@ test "a lone sensor isn't its own rival" {
 test "a sensor outside the field is refused wherever it's named" {
   line = each("0:1 2:3,6:4", "--dead 0 --dead 6")
   expect options_of("--columns 3 --rows 2 {line}").scenario() fails cli.Error { .. }
+}
+
+test "updates may repeat a sensor, and the same sensor and slot count once" {
+  options = options_of("--update 3@40 --update 0@1 --update 3@7 --update 03@040")
+  expect options.scenario().updates == updates_of([(3, 40), (0, 1), (3, 7)])
 }

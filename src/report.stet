@@ -17,7 +17,7 @@ pub fn describe(scenario: Scenario, record: Record, map_count: Size) -> Text {
   }
 
   if drawings.any(drawing => not drawing.is_empty()) { paragraphs.push(maps.legend) }
-  paragraphs.push(still_waiting(record.waiting, layout) + conclusion(record))
+  paragraphs.push(still_waiting(record.waiting, layout) + conclusion(scenario, record))
   paragraphs.join("\n")
 }
 
@@ -71,11 +71,17 @@ fn still_waiting(waiting: [SensorId], layout: Layout) -> Text {
   "Still waiting: {listed.join(", ")}{rest}.\n"
 }
 
-fn conclusion(record: Record) -> Text {
+fn conclusion(scenario: Scenario, record: Record) -> Text {
   outcome = if record.is_settled { "Settled in" } else { "Not settled after" }
+  updates = if scenario.updates.is_empty() {
+    ""
+  } else {
+    ", {record.updates.with_noun("update", "updates")}"
+  }
+
   "{outcome} {record.slots.with_noun("slot", "slots")}: "
     + "{record.sent.with_noun("packet", "packets")} sent, "
     + "{record.heard.with_noun("reception", "receptions")}, "
     + "{record.collisions.with_noun("collision", "collisions")}, "
-    + "{record.resets.with_noun("reset", "resets")}."
+    + "{record.resets.with_noun("reset", "resets")}{updates}."
 }
