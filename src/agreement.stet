@@ -10,8 +10,9 @@ spec fn History.with_proposal(self, change: Change, channel: Channel) -> History
   History { ..self, proposals: @proposals.with_key((change, channel)) }
 }
 
-// Records the votes that are in this sensor's flash.
+// Records the votes that are in this sensor's flash. Those of one that abstains don't count.
 spec fn History.with_votes(self, sensor: Sensor) -> History {
+  if sensor.is_abstaining() { return self }
   promises = @promises.with_key((sensor.change(), sensor.promised(), sensor.id))
   if sensor.accepted_in == no_ballot { return History { ..self, promises } }
   acceptances = @acceptances.with_key((sensor.change(), sensor.accepted_in, sensor.id))
@@ -53,51 +54,72 @@ spec fn History.backs(self, packet: Packet, members: Int) -> Bool {
   }
 }
 
-// Each accept phase began with a majority's promises, and with its proposer's own acceptance. That
-// acceptance is what stops a proposer from opening the ballot again after a reset.
+// Each accept phase began with a majority's promises.
 spec fn History.is_sound(self, members: Int) -> Bool {
   every key: (Change, Ballot) { @is_sound_at(key, members) }
 }
 
 spec fn History.is_sound_at(self, key: (Change, Ballot), members: Int) -> Bool {
   mandate = @mandates.get(key) else return true
-  key == (mandate.change, mandate.ballot)
-    and mandate.is_mandate()
-    and @backs(mandate, members)
-    and @acceptances.has((mandate.change, mandate.ballot, mandate.ballot.proposer))
+  key == (mandate.change, mandate.ballot) and mandate.is_mandate() and @backs(mandate, members)
 }
 
-// The sensor's flash has its highest votes, and it has cast none on a later change.
+// The sensor's flash has its highest votes unless it abstains, and it has cast none on a later
+// change.
 spec fn History.is_remembered_by(self, sensor: Sensor) -> Bool {
   every change: Change {
     every ballot: Ballot {
       (if @promises.has((change, ballot, sensor.id)) {
-        (change, ballot) <= (sensor.change(), sensor.promised())
+        is_covered(sensor, change, ballot, sensor.promised())
       })
         and if @acceptances.has((change, ballot, sensor.id)) {
-          (change, ballot) <= (sensor.change(), sensor.accepted_in)
+          is_covered(sensor, change, ballot, sensor.accepted_in)
         }
     }
   }
 }
 
+// A proposer can't open a ballot again. After a reset its flash shows that it did, and after an
+// update it has more wipes than the ballot.
+spec fn History.is_never_reopened_by(self, sensor: Sensor) -> Bool {
+  every change: Change {
+    every ballot: Ballot {
+      if @mandates.has((change, ballot)) and ballot.proposer == sensor.id {
+        (change, ballot.wipes, ballot) <= (sensor.change(), sensor.wipes, sensor.accepted_in)
+      }
+    }
+  }
+}
+
+// The sensor has moved on from this vote's change, or abstains from it, or `highest` is no lower.
+spec fn is_covered(sensor: Sensor, change: Change, ballot: Ballot, highest: Ballot) -> Bool {
+  change < sensor.change()
+    or (change == sensor.change() and (sensor.is_abstaining() or ballot <= highest))
+}
+
 spec fn History.explains(self, sensor: Sensor) -> Bool {
   @is_remembered_by(sensor)
+    and @is_never_reopened_by(sensor)
     and (sensor.accepted_in == no_ballot
       or (@opened(sensor.change(), sensor.accepted_in, sensor.accepted_channel)
-        and @acceptances.has((sensor.change(), sensor.accepted_in, sensor.id))))
+        and (sensor.is_abstaining()
+          or @acceptances.has((sensor.change(), sensor.accepted_in, sensor.id)))))
     and @backs(sensor.last_vote, sensor.members)
     and @backs(sensor.held, sensor.members)
     and every decision in sensor.decisions { @backs(decision, sensor.members) }
 }
 
-// Nothing was erased, only `actor` voted, and it accepted nothing below a promise that it had made.
+// Nothing was erased, only `actor` voted or opened a ballot, and it accepted nothing below a
+// promise that it had made.
 spec fn History.follows(self, past: History, actor: SensorId) -> Bool {
   @proposals.has_all(past.proposals)
     and @promises.has_all(past.promises)
     and @acceptances.has_all(past.acceptances)
     and (every key: (Change, Ballot) {
       if past.mandates.has(key) { identical(@mandates.get(key), past.mandates.get(key)) }
+    })
+    and (every key: (Change, Ballot) {
+      if @mandates.has(key) and not past.mandates.has(key) { key.1.proposer == actor }
     })
     and (every vote: (Change, Ballot, SensorId) {
       if @promises.has(vote) and not past.promises.has(vote) { vote.2 == actor }
@@ -137,7 +159,7 @@ proof fn later_ballots_keep_the_choice(
   require certificate.is_certificate(), history.backs(certificate, members)
   require history.opened(certificate.change, ballot, channel), ballot >= certificate.ballot
   claim channel == certificate.channel
-  decreases (ballot.round, ballot.proposer)
+  decreases (ballot.round, ballot.proposer, ballot.wipes)
 
   if ballot > certificate.ballot
       and history.mandates.get((certificate.change, ballot)) is some(mandate) {

@@ -175,10 +175,11 @@ pub proof fn decision_is_backed(network: Network, decider: SensorId, change: Cha
   claim network.proposals().has((change, decision.channel))
   claim decision.ballot > no_ballot
 
-  // Each voter has that acceptance in its flash, or else something later.
+  // Each voter has that acceptance in its flash, or else something later, or a sign of a wipe.
   claim every id, voter in network.sensors {
     if decision.voters.has(id) {
       (change, decision.ballot) <= (voter.change(), voter.accepted_in)
+        or (change == voter.change() and voter.is_abstaining())
     }
   }
 

@@ -57,7 +57,9 @@ pub fn Sensor.new(id: SensorId, members: Size) -> Sensor {
 }
 
 // It has never voted or decided.
-pub spec fn Sensor.is_blank(self) -> Bool { @decisions.size == 0 and @last_vote.phase == :beacon }
+pub spec fn Sensor.is_blank(self) -> Bool {
+  @decisions.size == 0 and @last_vote.phase == :beacon and @wipes == 0
+}
 
 // Some packet that it keeps has this voter's bit.
 pub spec fn Sensor.has_bit(self, voter: SensorId) -> Bool {
@@ -261,6 +263,7 @@ fn Sensor.vote_for(edit self, take packet: Packet) {
   require packet.ballot >= @promised()
   require packet.phase == :accept or (packet.phase == :prepare and packet.ballot > @accepted_in)
 
+  if not @is_abstaining() { packet.voters.add(@id) }
   if packet.phase == :accept {
     @accepted_in = packet.ballot
     @accepted_channel = packet.channel
@@ -268,7 +271,6 @@ fn Sensor.vote_for(edit self, take packet: Packet) {
     packet.report_acceptance(@accepted_in, @accepted_channel)
   }
 
-  if not @is_abstaining() { packet.voters.add(@id) }
   @last_vote = packet
   @held = packet
 }
