@@ -1,5 +1,5 @@
 // Runs a scenario one time slot at a time.
-part isolation
+part downtime, isolation
 
 import random { Rng }
 import ./network { Network, decision_is_backed }
@@ -81,6 +81,7 @@ pub proof fn decision_is_legitimate(simulation: Simulation, decider: SensorId, c
 
 pub fn Simulation.new(scenario: Scenario) -> Simulation {
   claim identical(result.scenario, scenario)
+  claim result.honors_updates()
 
   members = scenario.field.members()
   var power = List.filled(members, Power.on)
@@ -113,6 +114,17 @@ pub fn Simulation.waiting(self) -> List<SensorId> {
 pub fn Simulation.is_over(self) -> Bool { @slot >= @scenario.max_slots or @is_settled() }
 
 pub fn Simulation.step(edit self, observe: fn(SensorId, Event)) {
+  claim if (old self).honors_updates() { @honors_updates() }
+
+  // A sensor that's down decides nothing. It can't propose, send or listen either, since each of
+  // those needs its caller to prove that the sensor is on.
+  claim every id, sensor in @network.sensors {
+    if @power[id] != :on {
+      identical(sensor.decisions, old @network.sensors[id].decisions)
+    }
+  }
+
+  spec before = self
   @slot += 1
   @radio.advance()
   @network.clear_air()
@@ -120,20 +132,38 @@ pub fn Simulation.step(edit self, observe: fn(SensorId, Event)) {
   var awake = List<SensorId>()
   for id in 0..@power.size {
     invariant every earlier in awake { earlier < id and @power[earlier] == :on }
+    invariant @slot == before.slot + 1
+    invariant every other, sensor in @network.sensors {
+      identical(sensor.decisions, before.network.sensors[other].decisions)
+        and (other < id
+          or (identical(sensor, before.network.sensors[other])
+            and @power[other] == before.power[other]))
+    }
+
+    invariant if before.honors_updates() {
+      every update: Update {
+        if @scenario.updates.has(update) and update.sensor < id and update.slot <= @slot {
+          @honors(update)
+        }
+      }
+    }
 
     @update_power(id, observe)
     if @power[id] == :on { awake.push(id) }
   }
 
+  spec powered = self
   var on_air = List.filled<Size?>(@power.size, none)
   for id in awake {
-    invariant @has_local_air(on_air)
+    invariant @has_local_air(on_air) and @ran_only_awake(powered)
 
     @propose(id, observe)
     on_air[id] = @transmit(id, observe)
   }
 
   for id in awake {
+    invariant @ran_only_awake(powered)
+
     @listen(id, on_air, observe)
     @tally(id, observe)
   }
@@ -141,6 +171,17 @@ pub fn Simulation.step(edit self, observe: fn(SensorId, Event)) {
 
 fn Simulation.update_power(edit self, id: SensorId, observe: fn(SensorId, Event)) {
   claim every other, power in old @power { other == id or @power[other] == power }
+  claim @slot == old @slot and @network.differs_only_at(old @network, id)
+  claim identical(@network.sensors[id].decisions, old @network.sensors[id].decisions)
+  claim if old @power[id] == :dead {
+    @power[id] == :dead
+  } else if @scenario.updates.has(Update { sensor: id, slot: @slot }) {
+    @power[id] == :restarting(@slot) and @network.sensors[id].held.phase == :beacon
+  } else if old @power[id] is :restarting(since) and @slot - since < @scenario.downtime {
+    @power[id] == old @power[id] and identical(@network.sensors[id], old @network.sensors[id])
+  } else {
+    true
+  }
 
   if @scenario.updates.has(Update { sensor: id, slot: @slot }) and @power[id] != :dead {
     @power[id] = :restarting(@slot)
@@ -161,6 +202,7 @@ fn Simulation.update_power(edit self, id: SensorId, observe: fn(SensorId, Event)
 
 fn Simulation.propose(edit self, id: SensorId, observe: fn(SensorId, Event)) {
   proved require id < @power.size, @power[id] == :on
+  claim @differs_only_at(old self, id)
 
   channel = @scenario.wish(id, @change_of(id)) else return
   (promised, is_abstaining) =
@@ -174,6 +216,7 @@ fn Simulation.propose(edit self, id: SensorId, observe: fn(SensorId, Event)) {
 // Returns the position of the packet in the air, or none if the sensor listens.
 fn Simulation.transmit(edit self, id: SensorId, observe: fn(SensorId, Event)) -> Size? {
   proved require id < @power.size, @power[id] == :on
+  claim @differs_only_at(old self, id)
   claim (old @network.air).is_prefix_of(@network.air)
   claim if result is some(position) {
     position < @network.air.size and is_local(@network.air[position], id, @scenario, @radio)
@@ -189,6 +232,7 @@ fn Simulation.transmit(edit self, id: SensorId, observe: fn(SensorId, Event)) ->
 fn Simulation.listen(edit self, id: SensorId, on_air: [Size?], observe: fn(SensorId, Event)) {
   proved require id < @power.size, @power[id] == :on
   proved require @has_local_air(on_air)
+  claim @differs_only_at(old self, id)
 
   match @radio.listen(id, other => on_air[other] is not none) {
     :silence => {}
@@ -205,6 +249,7 @@ fn Simulation.listen(edit self, id: SensorId, on_air: [Size?], observe: fn(Senso
 
 fn Simulation.tally(edit self, id: SensorId, observe: fn(SensorId, Event)) {
   proved require id < @power.size, @power[id] == :on
+  claim @differs_only_at(old self, id)
 
   change = @change_of(id)
   match @network.tally(id) {
