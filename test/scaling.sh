@@ -34,5 +34,6 @@ done
 check "16,000 rivals" --columns 200 --rows 200 "$(seq -s , -f %g:1 0 15999)"
 check "16,000 changes" --columns 200 --rows 200 $(seq -f %g:1 0 15999)
 check "16,000 dead sensors" --columns 200 --rows 200 $(seq -f '--dead %g' 1 16000)
+check "16,000 updates" --columns 200 --rows 200 $(seq -f '--update %g@5' 1 16000)
 
 exit "$code"
