@@ -89,6 +89,7 @@ pub fn Sensor.packet_for(self, change: Change) -> read Packet {
 // Starts a ballot above all that this sensor remembers voting in.
 pub fn Sensor.propose(edit self, channel: Channel) {
   claim every id: Int { @held.voters.has(id) == (id == @id and @wipes == 0) }
+  claim @wipes == old @wipes and @held.ballot.wipes == @wipes
   claim @held.phase == :prepare and @held.ballot > (old self).promised()
   claim @held.ballot.proposer == @id and identical(@last_vote, @held)
   claim @held.channel == if @accepted_in == no_ballot { channel } else { @accepted_channel }
@@ -114,6 +115,7 @@ pub fn Sensor.hear(edit self, packet: Packet) -> Reaction {
   }
 
   // So did its own, if an update has wiped its votes.
+  claim @wipes == old @wipes
   claim if @wipes > 0 and @held.voters.has(@id) {
     supplies_bit(old @held, @held, @id) or supplies_bit(packet, @held, @id)
   }
