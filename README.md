@@ -14,6 +14,7 @@ slot, with collisions, fading links and resets, and shows how evidence of a majo
     tmp/floods --columns 3 --rows 1 --trace       # every packet, with its bitmap
     tmp/floods --fading 8 --resets 0.02 --runs 100      # how it goes over 100 seeds
     tmp/floods --site river.csv --range 500 ford:15,weir:20   # real places, with names
+    tmp/floods --update 95@40 --runs 100          # new firmware for sensor 95, in slot 40
     tmp/floods --help
 
 It exits with 0 if the field *settled*, which means that every living sensor decided every change.
@@ -77,11 +78,24 @@ Coverage ignores fading, which in a run can carry a packet a little beyond the r
 sensors it takes about a tenth of a second. Time and memory follow the number of pairs within twice
 the range, so 10,000 sensors that are all that close take about 10 seconds and 3 GB.
 
+## Updating firmware during a run
+
+`--update SENSOR@SLOT`, which can be repeated, wipes all but a sensor's decisions at the start of that
+slot, and takes it down for `--downtime` slots. To see how much that slows the field, compare `--runs`
+with and without it.
+
+A sensor that has forgotten its votes could help a second channel to a majority. So if it had voted
+on a change that it hadn't decided, it *abstains* from that one change. It still passes on packets,
+proposes and decides, but never sets its own bit. **If the living sensors that don't abstain are no
+majority, the change may never be decided,** and the run ends as "Not settled".
+
 ## What's proved
 
 These hold for any number of sensors, however packets are lost, repeated, delayed or reordered, and
-whoever proposes or resets at any time. They assume that every sensor follows the rules, that
-packets arrive intact or not at all, and that flash survives a reset.
+whoever proposes, resets or is updated at any time. They assume that every sensor follows the rules,
+that packets arrive intact or not at all, and that flash survives a reset. They also assume that an
+update's installer puts back the decisions, and a count of the updates that have wiped the sensor's
+votes on its current change.
 
 - Voter bits from different changes, ballots or phases are never merged.
 - A sensor decides only on seeing acceptance bits from more than half of the full membership.
@@ -93,16 +107,23 @@ packets arrive intact or not at all, and that flash survives a reset.
 A sensor that did nothing would keep those rules, so its own steps are proved too:
 
 - It drops a packet that's outranked or about another change. It takes all the bits of any other,
-  and votes in each new ballot or phase, unless the packet already has a majority of acceptances.
+  and votes in each new ballot or phase, unless the packet already has a majority of acceptances or
+  the sensor abstains. One that abstains never sets its own bit.
 - A tally decides exactly when the sensor holds a majority of acceptances. It asks for acceptances
-  exactly when the sensor holds a majority of promises for its own ballot.
+  exactly when the sensor holds a majority of promises for its own ballot, unless an update has
+  made it forget that ballot.
 - A reset keeps all that's in flash, and goes back to the last vote. A beacon has no bits set.
+- An update keeps the decisions, and no other vote or packet. It makes a sensor abstain only if it
+  had voted on its current change, and only until it decides that change.
 
 The proofs are about the code that the simulator runs, and not about a separate model. In every run:
 
 - The full membership is the whole field, and a dead sensor never votes or decides.
 - A decided channel is one that the scenario lists for that change.
 - A sensor that's resetting has lost its pacing, and every bit that isn't in its flash.
+- A living sensor is down from the slot of each of its updates for at least `--downtime` slots, and
+  holds no votes meanwhile. A sensor that's down doesn't propose, send, listen or decide. That it
+  comes back on time is only tested.
 - With `--fading 0`, if some sensors are at most half of the members, and none is linked to a living
   sensor outside them, then none of them ever decides. That the links are the pairs within range, and
   that `--coverage` finds the groups that they form, is only tested.
@@ -116,6 +137,8 @@ at run time.
 | What | How it's tested |
 |-|-|
 | That the field decides, and how fast: retries, taking over from a lost proposer, catching up | Runs in calm and stormy fields, and the pacer's repeats and waits one by one |
+| That the field still decides while only a minority is updated | Stormy runs, and a line whose only proposer or middle sensor is updated in each of 59 slots |
+| That a run without `--update` is as it was | Exact examples from before that option |
 | Path loss, the horizon, collisions and capture | Against a plain model, for every listener |
 | Which sensors are within range | Against measuring every pair, and at decimal distances of just the range |
 | Reading a site, and finding sensors by name | Examples, and generated numbers |
@@ -123,12 +146,12 @@ at run time.
 | What `--coverage` says of each loss | Against the groups shown when that sensor is dead too, and against a plain search of every graph of six nodes |
 | Where a grid's sensors stand, how links fade and how often sensors reset | By their statistics |
 | That a slot hands each sensor what the radio gave it, tallies it and paces it | By replaying a run's events on a separate radio, sensors and pacers |
-| The order of ballots, what counts as news, who proposes what and when, how long a reset takes, when a field has settled, and who is still waiting | Examples |
+| The order of ballots, what counts as news, who proposes what and when, how long a reset or an update takes, when a field has settled, and who is still waiting | Examples |
 | That each option reaches the run, and the exit codes | Examples, through the real `main` |
 | The totals, the milestones and a survey's figures | Against the same run's trace |
 | The wording of the report, the trace and the maps | Exact examples, including the run above |
-| The built program | test/run.sh runs 2,500 sensors, and audits the bits in five traces |
-| That a field's shape, or many rivals, changes or dead sensors, can't make a slot far slower | test/scaling.sh times 40,000 sensors in each of those ways |
+| The built program | test/run.sh runs 2,500 sensors, and audits the bits in ten traces, five of them with updates |
+| That a field's shape, or many rivals, changes, dead sensors or updates, can't make a slot far slower | test/scaling.sh times 40,000 sensors in each of those ways |
 | That a site of 10,000 starts and gives its coverage within seconds | test/sites.sh times eight shapes |
 
 ## Where things are in src/
@@ -138,6 +161,6 @@ at run time.
 | A sensor's rules | voters, packet, sensor, and pacer for when to speak |
 | All the sensors, and why they agree | network has the claims, and agreement their proof |
 | Where sensors stand | layout, site, places |
-| The simulator | scenario, radio, record, and simulation, which has the claims about a run, with isolation for one's proof |
+| The simulator | scenario, radio, record, and simulation, which has the claims about a run, with downtime and isolation for their proofs |
 | Who is cut off | coverage, splits |
 | The command | main, options, labels, report, maps, chart, slot_log, survey |
