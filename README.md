@@ -74,7 +74,7 @@ would hurt. It exits with 0 if one group is a majority and holds every living se
     Losing ridge leaves no majority.
     Losing pan cuts off 1 sensor.
 
-Coverage ignores fading, which in a run can carry a packet a little beyond the range. For 10,000
+Coverage ignores fading, which in a run can carry a packet up to twice the range. For 10,000
 sensors it takes about a tenth of a second. Time and memory follow the number of pairs within twice
 the range, so 10,000 sensors that are all that close take about 10 seconds and 3 GB.
 
@@ -91,11 +91,16 @@ majority, the change may never be decided,** and the run ends as "Not settled".
 
 ## What's proved
 
+The proofs are about the code that the simulator runs, and not about a separate model. They rule out
+wrong decisions, but **don't promise that the field ever decides.** They assume that:
+
+- Every sensor follows the rules, and a packet arrives intact or not at all.
+- A sensor's *flash*, which holds its decisions and its latest votes, survives a reset.
+- An update's installer puts back the sensor's decisions, and also keeps a count of the updates that
+  have wiped its votes on the current change. That count is how a sensor knows to abstain.
+
 These hold for any number of sensors, however packets are lost, repeated, delayed or reordered, and
-whoever proposes, resets or is updated at any time. They assume that every sensor follows the rules,
-that packets arrive intact or not at all, and that flash survives a reset. They also assume that an
-update's installer puts back the decisions, and a count of the updates that have wiped the sensor's
-votes on its current change.
+whoever proposes, resets or is updated at any time:
 
 - Voter bits from different changes, ballots or phases are never merged.
 - A sensor decides only on seeing acceptance bits from more than half of the full membership.
@@ -104,40 +109,46 @@ votes on its current change.
 - A decided channel is one that some sensor proposed for that change.
 - No decision is ever forgotten or altered.
 
-A sensor that did nothing would keep those rules, so its own steps are proved too:
+After an update, a proposer may start a ballot that's printed just like one that it has forgotten.
+These rules treat them as two ballots, although a report or a trace can't tell them apart.
 
-- It drops a packet that's outranked or about another change. It takes all the bits of any other,
-  and votes in each new ballot or phase, unless the packet already has a majority of acceptances or
-  the sensor abstains. One that abstains never sets its own bit.
-- A tally decides exactly when the sensor holds a majority of acceptances. It asks for acceptances
-  exactly when the sensor holds a majority of promises for its own ballot, unless an update has
-  made it forget that ballot.
-- A reset keeps all that's in flash, and goes back to the last vote. A beacon has no bits set.
-- An update keeps the decisions, and no other vote or packet. It makes a sensor abstain only if it
-  had voted on its current change, and only until it decides that change.
+A sensor that did nothing would keep those rules, so each of its own steps is proved too:
 
-The proofs are about the code that the simulator runs, and not about a separate model. In every run:
+- **Hearing.** It drops a packet that's outranked or about another change, and takes all the bits of
+  any other.
+- **Voting.** It votes in each new ballot or phase that it takes up, unless the packet already has a
+  majority of acceptances, or the sensor abstains. One that abstains never sets its own bit, and one
+  that has no vote to send sends no bits.
+- **Counting.** When it counts the bits that it holds, it decides exactly if they're a majority of
+  acceptances. It asks for acceptances exactly if they're a majority of promises for its own ballot,
+  and no update has made it forget that ballot.
+- **A reset** keeps all that's in flash, and goes back to the last vote.
+- **An update** keeps the decisions, and no other vote or packet. It makes a sensor abstain only if
+  it had voted on its current change, and only until it decides that change.
+
+In every simulated run:
 
 - The full membership is the whole field, and a dead sensor never votes or decides.
-- A decided channel is one that the scenario lists for that change.
-- A sensor that's resetting has lost its pacing, and every bit that isn't in its flash.
+- A decided channel is one of those given for that change.
+- A sensor that's resetting has lost its timers, and every bit that isn't in its flash.
 - A living sensor is down from the slot of each of its updates for at least `--downtime` slots, and
-  holds no votes meanwhile. A sensor that's down doesn't propose, send, listen or decide. That it
-  comes back on time is only tested.
-- With `--fading 0`, if some sensors are at most half of the members, and none is linked to a living
-  sensor outside them, then none of them ever decides. That the links are the pairs within range, and
-  that `--coverage` finds the groups that they form, is only tested.
+  holds no votes meanwhile.
+- A sensor that's down doesn't propose, send, listen or decide.
+- With `--fading 0`, nobody decides in a part of the field that has at most half of the members, and
+  no link to a living sensor outside it.
 
 ## What's only tested
 
-The proofs begin at a `Scenario`, and end at the sensors' state. They don't say that anything ever
-happens, or that the program can't panic: indexes and arithmetic that aren't proved safe are checked
-at run time.
+The proofs leave out reading the command line and the site, and all that's printed. They leave out
+which sensors are linked, and the groups that `--coverage` finds. They also leave out that the
+simulator takes each step when it should: for example, that a sensor comes back on time, and that
+only those named by `--update` are wiped. Nor do they say that the program can't panic: indexes and
+arithmetic that aren't proved safe are checked at run time.
 
 | What | How it's tested |
 |-|-|
 | That the field decides, and how fast: retries, taking over from a lost proposer, catching up | Runs in calm and stormy fields, and the pacer's repeats and waits one by one |
-| That the field still decides while only a minority is updated | Stormy runs, and a line whose only proposer or middle sensor is updated in each of 59 slots |
+| That a linked field with no dead sensors still decides while only a minority is updated | Stormy runs, and a line whose only proposer or middle sensor is updated in each of 59 slots |
 | That a run without `--update` is as it was | Exact examples from before that option |
 | Path loss, the horizon, collisions and capture | Against a plain model, for every listener |
 | Which sensors are within range | Against measuring every pair, and at decimal distances of just the range |
