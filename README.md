@@ -117,8 +117,8 @@ A sensor that did nothing would keep those rules, so each of its own steps is pr
 - **Hearing.** It drops a packet that's outranked or about another change, and takes all the bits of
   any other.
 - **Voting.** It votes in each new ballot or phase that it takes up, unless the packet already has a
-  majority of acceptances, or the sensor abstains. One that abstains never sets its own bit, and one
-  that has no vote to send sends no bits.
+  majority of acceptances, or the sensor abstains. One that abstains never sets its own bit. A
+  *beacon*, which only says what change its sender is waiting for, has no bits set.
 - **Counting.** When it counts the bits that it holds, it decides exactly if they're a majority of
   acceptances. It asks for acceptances exactly if they're a majority of promises for its own ballot,
   and no update has made it forget that ballot.
