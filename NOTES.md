@@ -1,13 +1,7 @@
 # Notes
 
 ## Open questions
-1. May the installer leave a count in flash of the updates that wiped the sensor's votes on its
-   current change? We assume so, since it's neither a ballot nor a packet. A sensor that forgot its
-   votes and voted again could break rule 3, so it *abstains* from that change (see Updates). With no
-   count, every updated sensor would have to, and the ticket's first case has one that votes.
-2. Is it acceptable that updates can stall a change for good? It can happen once the living sensors
-   that don't abstain are no majority, which in a field of one or two takes a single update. We keep
-   rule 3, and the run ends as "Not settled". Carrying the votes over would avoid it.
+None.
 
 ## Rules that must always hold
 1. Voter bits from different changes, ballots or phases are never merged.
@@ -27,8 +21,8 @@
 - A sensor keeps its last vote, its acceptance and its decisions in flash, and a reset loses the
   rest. Flash writes never tear.
 - Very frequent resets may stall a field, above all a long, thin one.
-- A field's size has no limit. A run that's refused memory exits with 102, but the system may kill
-  one that fills memory bit by bit.
+- The size of a grid or a site has no limit. A run that's refused memory exits with 102, but the
+  system may kill one that fills memory bit by bit.
 - The membership is fixed. Dead and resetting sensors still count toward it.
 - A ballot is written ROUND.PROPOSER. The higher round wins, and then the higher sensor number.
 - A packet with a majority of acceptances outranks all others, even those of higher ballots.
@@ -65,6 +59,8 @@
   again, but still merges and passes on the others' bits, and decides on a majority of them. Bits
   that it set before still count wherever they've spread. It votes again from the next change.
 - A sensor that hadn't voted on that change lost nothing, and votes as usual.
+- Updates may stall a change for good, since agreement comes first. In a field of one or two, a
+  single update can.
 - A proposer that abstains first waits about 60 slots without news, and then starts a ballot above
   any that it has heard since. That needs a majority without its own bit.
 - If it has heard nothing of its old ballot, the new one may be written the same. They're still two

@@ -78,6 +78,12 @@ Coverage ignores fading, which in a run can carry a packet up to twice the range
 sensors it takes about a tenth of a second. Time and memory follow the number of pairs within twice
 the range, so 10,000 sensors that are all that close take about 10 seconds and 3 GB.
 
+**Fading can flatter a site.** At the default of 4 dB, two sensors 140 m apart settle with a range of
+100. `--fading 0` shows a site without the long links that fading lends it.
+
+**A dense crowd can jam itself,** although `--coverage` links it all, since sensors speak no less in a
+crowd. With `--fading 0`, 200 sensors at one place hear little but collisions, and don't settle.
+
 ## Updating firmware during a run
 
 `--update SENSOR@SLOT`, which can be repeated, wipes all but a sensor's decisions at the start of that
