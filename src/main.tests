@@ -387,3 +387,88 @@ test "an update that's due after the end doesn't change the run" with scenarios 
     expect late == "{plain.trim_suffix(".\n")}, 0 updates.\n"
   })
 }
+
+test "a report says who abstains, and that the rest are no majority" with scenarios {
+  arguments = "--range 500 --dead kopje --maps 0 --slots 400 "
+    + "--update hide@20 --update oak@20 --update ridge@20 ford:15"
+  with_tool(() => {
+    run = run_at(river, arguments)
+    expect run.exit_code == 1 and run.stdout == """
+      7 sensors at the site, with 1.4 neighbors on average. A majority is 4.
+
+      Change 0: undecided
+        slot    1  sensor ford starts ballot 1.0 for channel 15
+        slot   72  sensor ford starts ballot 2.0 for channel 15
+        slot  327  sensor ford starts ballot 3.0 for channel 15
+
+      Abstaining from change 0: hide, oak, ridge. The other living sensors are no majority.
+      Still waiting: ford, hide, oak, ridge, pan, weir.
+      Not settled after 400 slots: 169 packets sent, 223 receptions, 10 collisions, 3 resets, 3 updates.
+
+      """
+  })
+}
+
+test "a trace says that a sensor abstains, after each of its updates" with scenarios {
+  arguments = "--columns 3 --rows 1 --dead 2 --resets 0 --fading 0 "
+    + "--update 1@3 --update 1@5 --slots 6 --trace 0:15"
+  with_tool(() => {
+    run = run_command(arguments)
+    expect run.exit_code == 1 and run.stdout == """
+      slot 1: sensor 0 proposes prepare change=0 ballot=1.0 channel=15 voters=100
+      slot 2: sensor 0 sends prepare change=0 ballot=1.0 channel=15 voters=100
+      slot 2: sensor 1 hears 0, who has news
+      slot 3: sensor 1 is updated, and abstains from change 0
+      slot 3: sensor 0 sends prepare change=0 ballot=1.0 channel=15 voters=100
+      slot 4: sensor 0 sends prepare change=0 ballot=1.0 channel=15 voters=100
+      slot 5: sensor 1 is updated, and abstains from change 0
+
+      """
+  })
+}
+
+test "ten sensors that abstain are listed, even if they're down" with scenarios {
+  updates = List.filled_by(11, at => "--update {at + 1}@30").join(" ")
+  with_tool(() => {
+    run = run_command("--columns 6 --rows 4 --maps 0 --slots 30 {updates} 0:15")
+    expect run.exit_code == 1 and run.stdout == """
+      24 sensors in a field of 6 by 4, with 5.3 neighbors on average. A majority is 13.
+
+      Change 0: undecided
+        slot    1  sensor 0 starts ballot 1.0 for channel 15
+        slot   30  sensor 0 has a majority of promises for 1.0, and offers channel 15
+
+      Abstaining from change 0: 1, 2, 3, 4, 5, 6, 7, 8, 9, 10 and 1 more.
+      Still waiting: 0, 1, 2, 3, 4, 5, 6, 7, 8, 9 and 14 more.
+      Not settled after 30 slots: 123 packets sent, 254 receptions, 77 collisions, 0 resets, 11 updates.
+
+      """
+  })
+}
+
+test "each change that sensors abstain from has its own line" with scenarios {
+  arguments = "--columns 5 --rows 1 --fading 0 --resets 0 --downtime 200 --maps 0 --slots 100 "
+    + "--update 4@28 --update 1@60 --update 2@60 --update 3@60 0:15 0:20"
+  with_tool(() => {
+    run = run_command(arguments)
+    expect run.exit_code == 1 and run.stdout == """
+      5 sensors in a field of 5 by 1, with 1.6 neighbors on average. A majority is 3.
+
+      Change 0: channel 15, decided by 4 of 5
+        slot    1  sensor 0 starts ballot 1.0 for channel 15
+        slot   30  sensor 0 has a majority of promises for 1.0, and offers channel 15
+        slot   37  sensor 2 decides channel 15 on 3 acceptances of 1.0
+        slot   46  sensor 0 decides channel 15 on 3 acceptances of 1.0
+
+      Change 1: undecided
+        slot   47  sensor 0 starts ballot 1.0 for channel 20
+        slot   59  sensor 0 has a majority of promises for 1.0, and offers channel 20
+
+      Abstaining from change 0: 4.
+      Abstaining from change 1: 1, 2, 3. The other living sensors are no majority.
+      Still waiting: 0, 1, 2, 3, 4.
+      Not settled after 100 slots: 52 packets sent, 50 receptions, 2 collisions, 0 resets, 4 updates.
+
+      """
+  })
+}
