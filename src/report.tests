@@ -1,5 +1,8 @@
+import random
+import ./layout { Positive }
 import ./record { Step }
-import ./samples { ballot, calm, calm_site, contest }
+import ./samples { ballot, calm, calm_site, contest, stormy, updates_of }
+import ./slot_log
 
 fn story(scenario: Scenario) -> Text { describe(scenario, Record.of(scenario), map_count: 0) }
 
@@ -121,4 +124,55 @@ test "a site's report begins with the site, and names its sensors" {
   expect text.contains("sensor ford starts ballot 1.0 for channel 15\n")
   expect text.contains("sensor hide decides channel 15 on 2 acceptances of 1.0\n")
   expect text.contains("\nStill waiting: oak.\n")
+}
+
+// What the reader of a trace can work out about one sensor, from what it does.
+type Watched { change: Int = 0, has_voted: Bool = false, abstains: Bool = false }
+
+// Follows a run's trace, and checks the wording of each update on the way.
+fn watch(scenario: Scenario) -> List<Watched> {
+  var sensors = List.filled(scenario.field.members(), Watched {})
+  _ = slot_log.run(scenario, line => {
+    words = line.words().list()
+    edit sensor = sensors[words[3].to_int() else panic("a grid's sensors are numbered")]
+    if words[4] == "proposes" or line.ends_with("who has news") { sensor.has_voted = true }
+    if words[4] == "decides" { sensor = Watched { change: sensor.change + 1 } }
+    if words[4] == "is" {
+      sensor.abstains = sensor.has_voted
+      remark = if sensor.abstains { ", and abstains from change {sensor.change}" } else { "" }
+      expect line.ends_with(" is updated{remark}")
+    }
+  })
+
+  sensors
+}
+
+test "a trace and a report tell of just those who lost votes on an undecided change" (seed: Int) {
+  var rng = random.new(seed)
+  max_slots = rng.between(1, 200)
+  updates = List.filled_by(
+    rng.below(11),
+    _ => (SensorId(rng.below(12)), Positive(rng.between(1, max_slots))),
+  )
+  dead = List.filled_by(rng.below(4), _ => SensorId(rng.below(12)))
+  downtime = rng.between(1, 100)
+  scenario = Scenario { ..stormy(seed), dead, updates: updates_of(updates), downtime, max_slots }
+
+  sensors = watch(scenario)
+  living = List.filled_by(12, id => id).filter(id => not dead.has(id))
+  var expected = ""
+  for change in 0..2 {
+    ids = living.filter(id => sensors[id].abstains and sensors[id].change == change)
+    if ids.is_empty() { continue }
+    expected.add("Abstaining from change {change}: {ids.map(id => "{id}").join(", ")}.")
+    if sensors.all(sensor => sensor.change <= change) and living.size - ids.size <= 6 {
+      expected.add(" The other living sensors are no majority.")
+    }
+
+    expected.add("\n")
+  }
+
+  (_, some(ending)) = story(scenario).cut_text("\n\nChange 1: ") else panic("there are two changes")
+  expect ending.contains("\n\n{expected}Still waiting: ")
+    or (expected == "" and ending.contains("\n\nSettled in "))
 }
