@@ -65,8 +65,14 @@ None.
   any that it has heard since. That needs a majority without its own bit.
 - If it has heard nothing of its old ballot, the new one may be written the same. They're still two
   ballots, whose bits are never merged, and the newer wins.
-- A trace says "is updated", and a map shows it as it would a resetting sensor. It isn't counted as a
-  reset. With `--update`, a report's last line ends with the number that happened.
+- A trace says "is updated", and adds ", and abstains from change N" whenever the sensor abstains
+  afterward, even if it already did. A map shows it as it would a resetting sensor. It isn't counted
+  as a reset. With `--update`, a report's last line ends with the number that happened.
+- Directly above "Still waiting", a report has a line for each change, in order, that living sensors
+  abstain from at the end. They're listed as the waiting are, even if they're down.
+- That line adds "The other living sensors are no majority." if nobody has decided the change, and
+  the living that don't abstain from it are at most half of the full membership. Those include any
+  that are cut off, or that abstain from another change.
 - A run doesn't wait for an update, nor for a sensor that's down and has decided every change.
 - `--runs` makes the same updates in each run. `--coverage` checks them, and otherwise ignores them.
 - A malformed update, an unknown sensor and a dead one are refused with 2.

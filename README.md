@@ -93,7 +93,10 @@ with and without it.
 A sensor that has forgotten its votes could help a second channel to a majority. So if it had voted
 on a change that it hadn't decided, it *abstains* from that one change. It still passes on packets,
 proposes and decides, but never sets its own bit. **If the living sensors that don't abstain are no
-majority, the change may never be decided,** and the run ends as "Not settled".
+majority, the change may never be decided,** and the run ends as "Not settled". A trace says when
+an update leaves a sensor abstaining, and a report says who still does at the end:
+
+    Abstaining from change 0: hide, oak, ridge. The other living sensors are no majority.
 
 ## What's proved
 
@@ -166,6 +169,7 @@ arithmetic that aren't proved safe are checked at run time.
 | The order of ballots, what counts as news, who proposes what and when, how long a reset or an update takes, when a field has settled, and who is still waiting | Examples |
 | That each option reaches the run, and the exit codes | Examples, through the real `main` |
 | The totals, the milestones and a survey's figures | Against the same run's trace |
+| Who is said to abstain, and whether the rest are a majority | Against what each sensor does in the traces of drawn runs |
 | The wording of the report, the trace and the maps | Exact examples, including the run above |
 | The built program | test/run.sh runs 2,500 sensors, and audits the bits in ten traces, five of them with updates |
 | That a field's shape, or many rivals, changes, dead sensors or updates, can't make a slot far slower | test/scaling.sh times 40,000 sensors in each of those ways |

@@ -63,7 +63,7 @@ fn milestones_at(slots: [Size]) -> List<Milestone> {
 }
 
 test "maps are spread from the first ballot to the last decision, or else to the end of the run" {
-  record = Record { changes: [], mean_neighbors: 0.0, slots: 100 }
+  record = Record { changes: [], mean_neighbors: 0.0, living: 0, slots: 100 }
   openings = milestones_at([11, 25])
   expect moments(Progress { openings, decisions: milestones_at([30, 40]) }, record, 3)
     == [20, 30, 40]

@@ -7,6 +7,7 @@ import ./voters { SensorId }
 pub data Record {
   changes: List<Progress>,
   mean_neighbors: F64,
+  living: Size,
   is_settled: Bool = false,
   waiting: List<SensorId> = [],  // The living sensors that hadn't decided every change by the end.
   slots: Size = 0,
@@ -17,8 +18,12 @@ pub data Record {
   updates: Size = 0,
 }
 
-// How far one change got. Both lists are in order of time.
-pub data Progress { openings: List<Milestone> = [], decisions: List<Milestone> = [] }
+// How far one change got. The milestones are in order of time.
+pub data Progress {
+  openings: List<Milestone> = [],
+  decisions: List<Milestone> = [],
+  abstaining: List<SensorId> = [],  // Those that abstained from it at the end, in order.
+}
 
 pub data Milestone { slot: Size, sensor: SensorId, step: Step, ballot: Ballot, channel: Channel }
 pub type Step = proposed | opened_acceptance | decided(bits: Size)
@@ -28,6 +33,7 @@ pub fn Record.of(scenario: Scenario) -> Record {
   var record = Record {
     changes: List.filled(scenario.contests.size, Progress {}),
     mean_neighbors: simulation.radio.mean_neighbors(),
+    living: simulation.living(),
   }
 
   while not simulation.is_over() {
@@ -37,13 +43,18 @@ pub fn Record.of(scenario: Scenario) -> Record {
 
   record.is_settled = simulation.is_settled()
   record.waiting = simulation.waiting()
+  for id in record.waiting {
+    change = simulation.network.sensors[id].abstains_from() else continue
+    record.changes[change].abstaining.push(id)
+  }
+
   record
 }
 
 fn Record.note(edit self, sensor: SensorId, event: Event) {
   match event {
     :reset => @resets += 1
-    :updated => @updates += 1
+    :updated(_) => @updates += 1
     :sent(_) => @sent += 1
     :collision => @collisions += 1
     :heard(_, _) => @heard += 1

@@ -5,7 +5,7 @@ import ./record { Milestone, Progress, Record }
 import ./scenario { Scenario }
 import ./voters { SensorId }
 
-const most_listed_as_waiting = 10
+const most_listed = 10
 
 pub fn describe(scenario: Scenario, record: Record, map_count: Size) -> Text {
   layout = scenario.field.layout
@@ -17,7 +17,8 @@ pub fn describe(scenario: Scenario, record: Record, map_count: Size) -> Text {
   }
 
   if drawings.any(drawing => not drawing.is_empty()) { paragraphs.push(maps.legend) }
-  paragraphs.push(still_waiting(record.waiting, layout) + conclusion(scenario, record))
+  holdups = abstentions(record, layout) + still_waiting(record.waiting, layout)
+  paragraphs.push(holdups + conclusion(scenario, record))
   paragraphs.join("\n")
 }
 
@@ -63,12 +64,28 @@ fn action(milestone: Milestone) -> Text {
   }
 }
 
+fn abstentions(record: Record, layout: Layout) -> Text {
+  var lines = ""
+  for change, progress in record.changes {
+    if progress.abstaining.is_empty() { continue }
+    others = record.living - progress.abstaining.size
+    is_stalled = progress.decisions.is_empty() and 2 * others <= layout.members()
+    remark = if is_stalled { " The other living sensors are no majority." } else { "" }
+    lines.add("Abstaining from change {change}: {listing(progress.abstaining, layout)}.{remark}\n")
+  }
+
+  lines
+}
+
 fn still_waiting(waiting: [SensorId], layout: Layout) -> Text {
-  if waiting.is_empty() { return "" }
-  listed = waiting.first_items(most_listed_as_waiting).map(id => layout.name(id))
-  unlisted = waiting.size - listed.size
+  if waiting.is_empty() { "" } else { "Still waiting: {listing(waiting, layout)}.\n" }
+}
+
+fn listing(ids: [SensorId], layout: Layout) -> Text {
+  listed = ids.first_items(most_listed).map(id => layout.name(id))
+  unlisted = ids.size - listed.size
   rest = if unlisted > 0 { " and {unlisted.with_commas()} more" } else { "" }
-  "Still waiting: {listed.join(", ")}{rest}.\n"
+  "{listed.join(", ")}{rest}"
 }
 
 fn conclusion(scenario: Scenario, record: Record) -> Text {

@@ -51,6 +51,7 @@ test "the report has each ballot, the first and last decisions in their turn, an
   record = Record {
     changes: [Progress { openings, decisions }, Progress {}],
     mean_neighbors: 4.26,
+    living: 10,
     slots: 2000,
     sent: 1500,
     heard: 3400,
@@ -124,6 +125,13 @@ test "a site's report begins with the site, and names its sensors" {
   expect text.contains("sensor ford starts ballot 1.0 for channel 15\n")
   expect text.contains("sensor hide decides channel 15 on 2 acceptances of 1.0\n")
   expect text.contains("\nStill waiting: oak.\n")
+}
+
+test "half of the members are no majority, however the dead are listed" {
+  (columns, remark) = each((4, " The other living sensors are no majority."), (5, ""))
+  updates = updates_of([(0, 2)])
+  text = story(Scenario { ..calm(columns, 1), dead: [3, 3], updates, max_slots: 2 })
+  expect text.contains("\n\nAbstaining from change 0: 0.{remark}\nStill waiting: ")
 }
 
 // What the reader of a trace can work out about one sensor, from what it does.

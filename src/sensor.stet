@@ -75,6 +75,10 @@ pub fn Sensor.promised(self) -> Ballot { @last_vote.ballot }
 // decides this change, it goes through the same steps as a voter, but never sets its own bit.
 pub fn Sensor.is_abstaining(self) -> Bool { @wipes > 0 }
 
+pub fn Sensor.abstains_from(self) -> Change? {
+  if @is_abstaining() { @change() } else { none }
+}
+
 // The first change that this sensor hasn't decided, which is the only one that it votes on.
 pub fn Sensor.change(self) -> Change { @decisions.size }
 

@@ -15,7 +15,7 @@ pub type Power = on | restarting(since_slot: Size) | dead
 // Something that one sensor did.
 pub type Event =
   | reset
-  | updated
+  | updated(abstains_from: Change?)
   | proposed(read Packet)
   | sent(read Packet)
   | collision
@@ -111,6 +111,9 @@ pub fn Simulation.waiting(self) -> List<SensorId> {
   })
 }
 
+// The sensors that aren't dead, including any that are down.
+pub fn Simulation.living(self) -> Size { @power.count(power => power != :dead) }
+
 pub fn Simulation.is_over(self) -> Bool { @slot >= @scenario.max_slots or @is_settled() }
 
 pub fn Simulation.step(edit self, observe: fn(SensorId, Event)) {
@@ -187,7 +190,7 @@ fn Simulation.update_power(edit self, id: SensorId, observe: fn(SensorId, Event)
     @power[id] = :restarting(@slot)
     @network.update(id)
     @pacers[id] = Pacer()
-    observe(id, :updated)
+    observe(id, :updated(@network.sensors[id].abstains_from()))
     return
   }
 

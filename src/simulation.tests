@@ -208,7 +208,7 @@ fn Twin.follow(edit self, event: Event, scenario: Scenario, on_air: Map<SensorId
       @sensor.reset()
       @pacer = Pacer()
     }
-    :updated => {
+    :updated(_) => {
       @sensor.update()
       @pacer = Pacer()
     }
@@ -245,7 +245,7 @@ fn finish_with_twins(scenario: Scenario) -> Simulation {
     var on_air = Map<SensorId, Packet>()
     simulation.step((id, event) => {
       if event is :sent(packet) { on_air[id] = packet }
-      if event is not :reset | :updated | :proposed(_) {
+      if event is not :reset | :updated(_) | :proposed(_) {
         twins[id].pace(slot, on_air.get(id)?.change)
       }
 
@@ -297,7 +297,7 @@ test "an update comes in its slot, keeps the decisions, and stops the sensor for
   while not simulation.is_over() {
     before = copy simulation.network.sensors
     var updated = List<SensorId>(), active = List<SensorId>()
-    simulation.step((id, event) => if event is :updated {
+    simulation.step((id, event) => if event is :updated(_) {
       updated.push(id)
     } else {
       active.push(id)
@@ -320,7 +320,7 @@ test "an update takes the place of a reset, and starts the downtime again" {
   var events = List<Text>()
   for slot in 1..=12 {
     simulation.step(
-      (_, event) => events.push("{slot} {if event is :updated { "update" } else { "other" }}")
+      (_, event) => events.push("{slot} {if event is :updated(_) { "update" } else { "other" }}")
     )
   }
 

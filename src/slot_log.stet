@@ -22,7 +22,8 @@ pub fn run(scenario: Scenario, print: fn(Str)) -> Bool {
 fn action(event: Event, layout: Layout) -> Text {
   match event {
     :reset => "resets"
-    :updated => "is updated"
+    :updated(none) => "is updated"
+    :updated(some(change)) => "is updated, and abstains from change {change}"
     :collision => "hears a collision"
     :heard(sender, reaction) => "hears {layout.name(sender)}, {remark(reaction)}"
     :proposed(packet) => "proposes {contents(packet)}"

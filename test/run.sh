@@ -14,7 +14,7 @@ grep -qF 'Change 0: undecided' half
 audit='
   function refuse(why) { print why ": " $0; failed = 1; exit 1 }
   { sensor = $4; kind = $6 " " $7 " " $8; bits = substr($10, length("voters=") + 1) }
-  $6 == "updated" { back_in[sensor] = $2 + 10; next }
+  $6 ~ /^updated/ { back_in[sensor] = $2 + 10; next }
   $2 + 0 < back_in[sensor] { refuse("acted while down for an update") }
   $5 == "sends" { sent_slot[sensor] = $2; sent_kind[sensor] = kind; sent_bits[sensor] = bits }
   $5 == "hears" && $6 != "a" {
@@ -53,6 +53,6 @@ for seed in 1 2 3 4 5; do
     9:11,19:12 0:13,10:14,18:15 5:16 > trace
   last=$(awk 'END { print $2 + 0 }' trace)
   due=$(echo "$rounds" | awk -F @ -v last="$last" '$2 <= last' | wc -l)
-  test "$(grep -c 'is updated$' trace)" -eq "$due"
+  test "$(grep -c -E 'is updated(, and abstains from change [0-2])?$' trace)" -eq "$due"
   awk -v members=20 "$audit" trace
 done
