@@ -369,3 +369,18 @@ test "a proposer that's updated in its own ballot listens first, and then starts
   expect simulation.is_settled()
     and simulation.network.sensors[0].decisions[0].voters.list() == [1, 2]
 }
+
+test "frequent resets don't stall a field where a majority can vote, whoever is updated" (
+  seed: Int,
+) {
+  var rng = random.new(seed), updates = Set<Update>()
+  rivals = List.filled_by(rng.between(1, 3), at => (SensorId(4 * at), Channel(11 + at)))
+  for sensor in [0, 4, 8, rng.below(12)] {
+    for _ in 0..rng.below(4) { updates.add(Update { sensor, slot: rng.between(1, 150) }) }
+  }
+
+  contests = [contest(rivals), contest(rivals)]
+  reset_chance = 0.05 + 0.15 * rng.float()
+  scenario = Scenario { ..calm(4, 3), contests, updates, reset_chance, max_slots: 20_000, seed }
+  expect finish(scenario).is_settled()
+}
