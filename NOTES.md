@@ -61,8 +61,11 @@ None.
 - A sensor that hadn't voted on that change lost nothing, and votes as usual.
 - Updates may stall a change for good, since agreement comes first. In a field of one or two, a
   single update can.
-- A proposer that abstains first waits about 60 slots without news, and then starts a ballot above
-  any that it has heard since. That needs a majority without its own bit.
+- A proposer that abstains first waits as any other does, even if it has heard of no ballot, and then
+  starts one above any that it has heard since. That needs a majority without its own bit.
+- It's *stranded* while it has heard of no ballot since the update, or holds promises for one of its
+  own from before it. Once it has reset, a stranded proposer doesn't wait, but starts a ballot with a
+  chance of 1 in 60 in each slot that it's up. So resets can't put that off forever.
 - If it has heard nothing of its old ballot, the new one may be written the same. They're still two
   ballots, whose bits are never merged, and the newer wins.
 - A trace says "is updated", and adds ", and abstains from change N" whenever the sensor abstains

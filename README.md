@@ -158,6 +158,7 @@ arithmetic that aren't proved safe are checked at run time.
 |-|-|
 | That the field decides, and how fast: retries, taking over from a lost proposer, catching up | Runs in calm and stormy fields, and the pacer's repeats and waits one by one |
 | That a linked field with no dead sensors still decides while only a minority is updated | Stormy runs, and a line whose only proposer or middle sensor is updated in each of 59 slots |
+| That an updated proposer tries again, even if it keeps resetting | Drawn runs, and test/retries.sh has 400 of the default field |
 | That a run without `--update` is as it was | Exact examples from before that option |
 | Path loss, the horizon, collisions and capture | Against a plain model, for every listener |
 | Which sensors are within range | Against measuring every pair, and at decimal distances of just the range |

@@ -17,12 +17,19 @@ const idle_chance = 0.03
 const first_patience = 60
 const retry_chance = 0.1
 
-pub type Pacer { repeats_left: Size = 0, debt: Debt? = none, quiet_slots: Size = 0 }
+pub type Pacer {
+  repeats_left: Size = 0,
+  debt: Debt? = none,
+  quiet_slots: Size = 0,
+  was_reset: Bool = false,  // The sensor last started from a reset.
+}
 
 // A decided change whose certificate a neighbor may lack.
 type Debt { change: Change, repeats_left: Size = repeats }
 
 pub fn Pacer.new() -> Pacer { Pacer {} }
+
+pub fn Pacer.after_reset() -> Pacer { Pacer { was_reset: true } }
 
 pub fn Pacer.note_news(edit self) {
   @repeats_left = repeats
@@ -74,14 +81,21 @@ pub fn Pacer.next_slot(edit self, current: Change, edit rng: Rng) -> Change? {
 }
 
 // For a sensor that has a channel to propose. It starts at once unless a ballot is under way.
-// A sensor that abstains knows that one was, even before it hears of it again.
+// A stranded sensor knows that one was, even before it hears of it again.
 pub fn Pacer.should_propose(
   self,
   promised: Ballot,
   edit rng: Rng,
-  is_abstaining: Bool = false,
+  is_stranded: Bool = false,
 ) -> Bool {
-  if promised == no_ballot and not is_abstaining { return true }
+  if promised == no_ballot and not is_stranded { return true }
+
+  // Resets may restart the wait forever, and a stranded sensor can't count on any ballot to finish
+  // meanwhile. Dice need no memory, and take as long as a first wait on average.
+  if is_stranded and @was_reset { return rng.chance(1.0 / F64(first_patience)) }
+
+  // Those dice can take the rounds so high that the wait is longer than any run.
   round = if promised == no_ballot { 1 } else { promised.round }
-  @quiet_slots > first_patience * 2.pow(round - 1) and rng.chance(retry_chance)
+  patience = 2.checked_pow(round - 1)?.checked_mul(first_patience) else return false
+  @quiet_slots > patience and rng.chance(retry_chance)
 }

@@ -108,6 +108,19 @@ test "a proposer that abstains waits 60 slots, even if it has heard of no ballot
   var pacer = Pacer(), rng = random.new(1)
   slots = each(60, 61)
   _ = pacer.run(slots)
-  tries = List.filled_by(200, _ => pacer.should_propose(no_ballot, edit rng, is_abstaining: true))
+  tries = List.filled_by(200, _ => pacer.should_propose(no_ballot, edit rng, is_stranded: true))
   expect tries.has(true) == (slots == 61)
+}
+
+test "after a reset, a stranded proposer tries in one slot of 60, and any other still waits" {
+  (promised, is_stranded, least, most) =
+    each((no_ballot, true, 160, 240), (ballot(9, 0), true, 160, 240), (ballot(1, 0), false, 0, 0))
+  var rng = random.new(1)
+  tries =
+    List.filled_by(12_000, _ => Pacer.after_reset().should_propose(promised, edit rng, is_stranded))
+  expect least <= tries.count(did_try => did_try) <= most
+}
+
+test "a wait that's too long to count never ends" {
+  expect not Pacer { quiet_slots: 1_000_000 }.would_retry(each(58, 59, 63, 64, 1000))
 }

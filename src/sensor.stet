@@ -79,6 +79,16 @@ pub fn Sensor.abstains_from(self) -> Change? {
   if @is_abstaining() { @change() } else { none }
 }
 
+// An update has left it with no ballot that it knows can finish. It has heard of none since, or is
+// collecting promises for one of its own that it has forgotten, and so will never open.
+pub fn Sensor.is_stranded(self) -> Bool {
+  @is_abstaining() and match @last_vote.phase {
+    :beacon => true
+    :prepare => @promised().proposer == @id and @promised().wipes != @wipes
+    :accept => false
+  }
+}
+
 // The first change that this sensor hasn't decided, which is the only one that it votes on.
 pub fn Sensor.change(self) -> Change { @decisions.size }
 

@@ -1,3 +1,4 @@
+import ./packet { Phase }
 import ./samples { ballot, packet_of }
 
 test "a proposer collects promises, then acceptances, and then decides" {
@@ -180,4 +181,20 @@ test "a proposer whose votes were wiped opens only a ballot that it has started 
   expect sensor.tally() == :waiting
   _ = sensor.hear(packet_of(:prepare, sensor.held.ballot, 20, [2]))
   expect sensor.tally() == :opened_acceptance and sensor.held.voters.count == 0
+}
+
+test "a wiped proposer is stranded until it holds a ballot that can finish" {
+  var sensor = Sensor(2, 5)
+  expect not sensor.is_stranded()
+  sensor.propose(20)
+  sensor.update()
+  expect sensor.is_stranded()
+
+  (phase, proposer, is_stranded) =
+    each((Phase.prepare, 2, true), (Phase.accept, 2, false), (Phase.prepare, 4, false))
+  _ = sensor.hear(packet_of(phase, ballot(1, proposer), 20, [proposer]))
+  sensor.reset()
+  expect sensor.is_stranded() == is_stranded
+  sensor.propose(20)
+  expect not sensor.is_stranded()
 }

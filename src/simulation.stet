@@ -39,7 +39,8 @@ pub type Simulation {
   // A sensor that's resetting has lost all that isn't in its flash.
   claim every id, sensor in @network.sensors {
     if @power[id] is :restarting(_) {
-      identical(sensor.held, sensor.last_vote) and @pacers[id] == Pacer()
+      identical(sensor.held, sensor.last_vote)
+        and (@pacers[id] == Pacer() or @pacers[id] == Pacer.after_reset())
     }
   }
 
@@ -198,7 +199,7 @@ fn Simulation.update_power(edit self, id: SensorId, observe: fn(SensorId, Event)
   if @power[id] == :on and @rng.chance(@scenario.reset_chance) {
     @power[id] = :restarting(@slot)
     @network.reset(id)
-    @pacers[id] = Pacer()
+    @pacers[id] = Pacer.after_reset()
     observe(id, :reset)
   }
 }
@@ -208,9 +209,8 @@ fn Simulation.propose(edit self, id: SensorId, observe: fn(SensorId, Event)) {
   claim @differs_only_at(old self, id)
 
   channel = @scenario.wish(id, @change_of(id)) else return
-  (promised, is_abstaining) =
-    (@network.sensors[id].promised(), @network.sensors[id].is_abstaining())
-  if not @pacers[id].should_propose(promised, edit @rng, is_abstaining) { return }
+  (promised, is_stranded) = (@network.sensors[id].promised(), @network.sensors[id].is_stranded())
+  if not @pacers[id].should_propose(promised, edit @rng, is_stranded) { return }
   @network.propose(id, channel)
   @pacers[id].note_news()
   observe(id, :proposed(@network.sensors[id].held))

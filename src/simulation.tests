@@ -1,3 +1,4 @@
+import ./layout { Positive }
 import ./packet { Channel }
 import ./radio { Field, Reception }
 import ./samples { calm, contest, stormy, stormy_with_updates, updates_of }
@@ -112,12 +113,14 @@ test "a reset loses the merged bits and the pacer, and nothing that's in flash" 
     for id, sensor in simulation.network.sensors {
       if simulation.power[id] is not :restarting(_) { continue }
       was = before.network.sensors[id]
-      expect sensor.held == was.last_vote and simulation.pacers[id] == Pacer()
+      expect sensor.held == was.last_vote and simulation.pacers[id] == Pacer.after_reset()
       expect sensor.last_vote == was.last_vote and sensor.decisions == was.decisions
       expect sensor.accepted_in == was.accepted_in
       expect sensor.accepted_channel == was.accepted_channel
       if was.held.voters.count > sensor.held.voters.count { lost_bits += 1 }
-      if before.pacers[id] != Pacer() { lost_pacers += 1 }
+      if before.pacers[id] != Pacer.after_reset() and before.pacers[id] != Pacer() {
+        lost_pacers += 1
+      }
     }
   }
 
@@ -206,7 +209,7 @@ fn Twin.follow(edit self, event: Event, scenario: Scenario, on_air: Map<SensorId
   match event {
     :reset => {
       @sensor.reset()
-      @pacer = Pacer()
+      @pacer = Pacer.after_reset()
     }
     :updated(_) => {
       @sensor.update()
@@ -381,6 +384,13 @@ test "frequent resets don't stall a field where a majority can vote, whoever is 
 
   contests = [contest(rivals), contest(rivals)]
   reset_chance = 0.05 + 0.15 * rng.float()
-  scenario = Scenario { ..calm(4, 3), contests, updates, reset_chance, max_slots: 20_000, seed }
+  scenario = Scenario { ..calm(4, 3), contests, updates, reset_chance, max_slots: 200_000, seed }
   expect finish(scenario).is_settled()
+}
+
+test "a stalled proposer can be updated, and start a higher round, any number of times" {
+  updates = updates_of(List.filled_by(100, at => (SensorId(0), Positive(300 * (at + 1)))))
+  stalled = Scenario { ..calm(3, 1), dead: [2], updates: updates.union(updates_of([(0, 2)])) }
+  simulation = finish(Scenario { ..stalled, reset_chance: 0.1, downtime: 1, max_slots: 31_000 })
+  expect simulation.network.sensors[1].promised().round > 64
 }
