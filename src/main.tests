@@ -472,3 +472,14 @@ test "each change that sensors abstain from has its own line" with scenarios {
       """
   })
 }
+
+test "a ballot that's started after an update isn't written like the forgotten one" with scenarios {
+  arguments = "--columns 5 --rows 1 --resets 0 --seed 3 --update 4@13"
+  with_tool(() => {
+    story = run_command(arguments).stdout
+    expect story.contains("slot    1  sensor 4 starts ballot 1.4 for")
+    expect story.contains("slot   89  sensor 4 starts ballot 1.4u1 for")
+    log = run_command("{arguments} --trace").stdout
+    expect log.contains("slot 89: sensor 4 proposes prepare change=0 ballot=1.4u1 channel=20")
+  })
+}
