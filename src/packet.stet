@@ -16,6 +16,11 @@ pub Ballot is Shown {
   fn text(self) -> Text { "{@round}.{@proposer}" }
 }
 
+// Whoever audits a report or a trace can tell any two ballots apart.
+pub proof fn ballots_are_written_apart(a: Ballot, b: Ballot) {
+  claim ("{a}" == "{b}") == (a == b)
+}
+
 // Rounds start at 1, so this is below every real ballot.
 pub const no_ballot = Ballot { round: 0, proposer: 0 }
 

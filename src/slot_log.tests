@@ -1,4 +1,5 @@
-import ./samples { ballot, calm, calm_site, packet_of }
+import ./radio { Field }
+import ./samples { ballot, calm, calm_site, packet_of, stormy_with_updates }
 
 test "a packet is shown with one bit for each member, from sensor 0" {
   packet = packet_of(:prepare, ballot(2, 3), 15, [0, 3])
@@ -28,4 +29,16 @@ test "at a site, the log names the sensors, and a ballot keeps its number" {
   expect run(calm_site("ford,0,0 hide,3,4", 5.0), line => lines.push(line))
   expect lines[0] == "slot 1: sensor ford proposes prepare change=0 ballot=1.0 channel=15 voters=10"
   expect lines.any(line => line.ends_with(": sensor hide hears ford, who has news"))
+}
+
+// At the shorter range, a proposer often hears nothing of the ballot that it has forgotten.
+test "no ballot of a change is started twice in a trace, whoever is updated" (seed: Int) {
+  scenario = stormy_with_updates(seed)
+  field = Field { ..scenario.field, range: each(0.5, 1.6) }
+  var started = Set<(Text, Text)>()
+  _ = run(Scenario { ..scenario, field }, line => {
+    if line.words().list() is [_, _, _, _, "proposes", _, change, name, ..] {
+      expect started.add((change, name))
+    }
+  })
 }
