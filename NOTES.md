@@ -14,7 +14,8 @@ None.
 8. What `--coverage` says of losing a sensor agrees with the groups that it shows when that sensor
    is dead too.
 9. A sensor does nothing while it's down for an update.
-10. Without `--update`, every run is as it was before that option.
+10. Two different ballots of one change are never written the same.
+11. Without `--update`, every run is as it was before that option.
 
 ## Other rules
 - A setting is a channel number. A decision is only recorded, and nobody retunes.
@@ -66,8 +67,10 @@ None.
 - It's *stranded* while it has heard of no ballot since the update, or holds promises for one of its
   own from before it. Once it has reset, a stranded proposer doesn't wait, but starts a ballot with a
   chance of 1 in 60 in each slot that it's up. So resets can't put that off forever.
-- If it has heard nothing of its old ballot, the new one may be written the same. They're still two
-  ballots, whose bits are never merged, and the newer wins.
+- A ballot that it starts is written with "u" and the count of updates that have wiped its votes on
+  that change, as in 1.4u1. Of two with the same round and proposer, the higher count wins.
+- The count includes an update that wipes a ballot which the sensor took up while abstaining. It
+  leaves out one that finds nothing to wipe.
 - A trace says "is updated", and adds ", and abstains from change N" whenever the sensor abstains
   afterward, even if it already did. A map shows it as it would a resetting sensor. It isn't counted
   as a reset. With `--update`, a report's last line ends with the number that happened.

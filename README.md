@@ -98,6 +98,9 @@ an update leaves a sensor abstaining, and a report says who still does at the en
 
     Abstaining from change 0: hide, oak, ridge. The other living sensors are no majority.
 
+A ballot is written ROUND.PROPOSER. If its proposer abstains, the count of updates that have wiped its
+votes on that change follows, so `1.4u1` can't be mistaken for the `1.4` that sensor 4 has forgotten.
+
 ## What's proved
 
 The proofs are about the code that the simulator runs, and not about a separate model. They rule out
@@ -118,8 +121,8 @@ whoever proposes, resets or is updated at any time:
 - A decided channel is one that some sensor proposed for that change.
 - No decision is ever forgotten or altered.
 
-After an update, a proposer may start a ballot that's printed just like one that it has forgotten.
-These rules treat them as two ballots, although a report or a trace can't tell them apart.
+Two different ballots never have the same text. That reports and traces print that text, and that a
+trace never starts the same ballot twice, is only tested.
 
 A sensor that did nothing would keep those rules, so each of its own steps is proved too:
 

@@ -13,13 +13,13 @@ pub data Ballot { round: Size, proposer: SensorId, wipes: Size = 0 }
 pub Ballot is Ordered
 
 pub Ballot is Shown {
-  fn text(self) -> Text { "{@round}.{@proposer}" }
+  fn text(self) -> Text {
+    if @wipes == 0 { "{@round}.{@proposer}" } else { "{@round}.{@proposer}u{@wipes}" }
+  }
 }
 
 // Whoever audits a report or a trace can tell any two ballots apart.
-pub proof fn ballots_are_written_apart(a: Ballot, b: Ballot) {
-  claim ("{a}" == "{b}") == (a == b)
-}
+pub proof fn ballots_are_written_apart(a: Ballot, b: Ballot) { claim ("{a}" == "{b}") == (a == b) }
 
 // Rounds start at 1, so this is below every real ballot.
 pub const no_ballot = Ballot { round: 0, proposer: 0 }

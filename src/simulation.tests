@@ -368,7 +368,7 @@ test "a proposer that's updated in its own ballot listens first, and then starts
     })
   }
 
-  expect started is [(1, "1.0"), (again, "2.0")] and again > 13 + 60
+  expect started is [(1, "1.0"), (again, "2.0u1")] and again > 13 + 60
   expect simulation.is_settled()
     and simulation.network.sensors[0].decisions[0].voters.list() == [1, 2]
 }

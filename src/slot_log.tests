@@ -1,3 +1,4 @@
+import ./packet { Ballot }
 import ./radio { Field }
 import ./samples { ballot, calm, calm_site, packet_of, stormy_with_updates }
 
@@ -5,6 +6,8 @@ test "a packet is shown with one bit for each member, from sensor 0" {
   packet = packet_of(:prepare, ballot(2, 3), 15, [0, 3])
   expect contents(packet) == "prepare change=0 ballot=2.3 channel=15 voters=10010"
   expect contents(Packet { ..packet, accepted_in: ballot(1, 0) }).ends_with(" accepted_in=1.0")
+  expect contents(Packet { ..packet, accepted_in: Ballot { ..ballot(1, 0), wipes: 12 } })
+    .ends_with(" accepted_in=1.0u12")
   expect contents(Packet.beacon(2, 5)) == "beacon change=2"
 }
 
