@@ -483,3 +483,38 @@ test "a ballot that's started after an update isn't written like the forgotten o
     expect log.contains("slot 89: sensor 4 proposes prepare change=0 ballot=1.4u1 channel=20")
   })
 }
+
+test "sensors exactly twice the range apart have a link, wherever they stand" with scenarios {
+  site = each("name,x,y\na,100,0\nb,300,0\n", "name,x,y\na,100.1,0\nb,300.1,0\n")
+  with_tool(() => {
+    run = run_at(site, "--range 100 --fading 8 --runs 100 a:15")
+    expect run.exit_code == 0 and run.stdout == """
+                  least  median   most
+      slots          16     927  4,479
+      ballots         1       4      6
+      packets         7      75    301
+      collisions      0       0      0
+      resets          0       1     12
+
+      100 of 100 runs settled.
+
+      """
+  })
+}
+
+test "sensors a millimeter more than twice the range apart have no link" with scenarios {
+  with_tool(() => {
+    run = run_at("name,x,y\na,100.1,0\nb,300.101,0\n", "--range 100 --fading 8 --runs 100 a:15")
+    expect run.exit_code == 1 and run.stdout == """
+                   least  median    most
+      slots       10,000  10,000  10,000
+      ballots          6       7       8
+      packets        533     614     659
+      collisions       0       0       0
+      resets           9      19      30
+
+      0 of 100 runs settled. The first that didn't has --seed 1.
+
+      """
+  })
+}
