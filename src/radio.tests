@@ -1,3 +1,4 @@
+import random
 import ./layout { Positive }
 import ./places { Place }
 import ./samples { calm_site }
@@ -203,4 +204,55 @@ test "sensors just the range apart hear each other, and any further apart don't"
   radio = site_radio(sensors, range)
   expect (radio.listen(0, id => id == 1) == :heard(1)) == is_heard
   expect radio.mean_neighbors() == if is_heard { 1.0 } else { 0.0 }
+}
+
+// A site whose numbers are all whole counts of one decimal unit, so that integers can measure it.
+// Its sensors are on a lattice of fifths of the range, or one unit off it. So many pairs, straight
+// and slanted, are at just the range, at twice it or equally far apart, and others only nearly.
+type Lattice { points: List<(Int, Int)>, range: Int, exponent: Int }
+
+// No number has more than 15 digits, and the step is at least a meter.
+fn Lattice.draw(seed: Int) -> Lattice {
+  var rng = random.new(seed)
+  decimals = rng.below(11)
+  step = rng.between(1, 400) * 10.pow(decimals) + rng.below(10.pow(decimals))
+  far = 5 * 10.pow(rng.below(15))
+  (east, north) = (rng.between(-far, far), rng.between(-far, far))
+  points = List.filled_by(
+    40,
+    _ => (
+      east + step * rng.below(12) + if rng.chance(0.1) { 1 } else { 0 },
+      north + step * rng.below(12),
+    ),
+  )
+  Lattice { points, range: 5 * step, exponent: -decimals }
+}
+
+fn Lattice.squared_distance(self, a: SensorId, b: SensorId) -> i128 {
+  across = i128(@points[a].0 - @points[b].0)
+  up = i128(@points[a].1 - @points[b].1)
+  across * across + up * up
+}
+
+fn Lattice.is_within(self, a: SensorId, b: SensorId, ranges: Int) -> Bool {
+  reach = i128(ranges * @range)
+  a != b and @squared_distance(a, b) <= reach * reach
+}
+
+fn Lattice.radio(self) -> Radio {
+  lines = List.filled_by(
+    @points.size,
+    id => "s{id},{@points[id].0}e{@exponent},{@points[id].1}e{@exponent}",
+  )
+  site_radio(lines.join(" "), F64.from_decimal(@range, @exponent))
+}
+
+test "a site's links and neighbors are those that exact arithmetic gives" (seed: Int) {
+  lattice = Lattice.draw(seed)
+  radio = lattice.radio()
+  ids = List.filled_by(lattice.points.size, id => SensorId(id))
+  for a in ids {
+    expect radio.neighbors[a].map(other => other.id) == ids.filter(b => lattice.is_within(a, b, 2))
+    expect radio.in_range_of(a) == ids.filter(b => lattice.is_within(a, b, 1))
+  }
 }
