@@ -15,7 +15,9 @@ None.
    is dead too.
 9. A sensor does nothing while it's down for an update.
 10. Two different ballots of one change are never written the same.
-11. Without `--update`, every run is as it was before that option.
+11. Without `--update`, every run is as it was before that option, except where rule 12 differs.
+12. At a site, distances go by the numbers as written, in any direction. A signal reaches exactly
+    twice the range.
 
 ## Other rules
 - A setting is a channel number. A decision is only recorded, and nobody retunes.

@@ -5,17 +5,19 @@ pub data Place { x: F64, y: F64 }
 
 pub fn Place.distance(self, other: Place) -> F64 { (other.x - @x).hypot(other.y - @y) }
 
-// Goes by the decimals that were written, so 200.1 and 300.1 are within 100, although their floats
-// are a little further apart.
-pub fn Place.is_within(self, other: Place, limit: F64) -> Bool {
+// They're at most `times` the limit apart. This goes by the decimals that were written, so 200.1
+// and 300.1 are within 100, although their floats are a little further apart.
+pub fn Place.is_within(self, other: Place, limit: F64, times: Int = 1) -> Bool {
   // Measured in limits, a close call can't overflow, and needs no square root.
-  squared = ((other.x - @x) / limit).powi(2) + ((other.y - @y) / limit).powi(2)
+  share = 1.0 / F64(times)
+  (across, up) = (share * other.x - share * @x, share * other.y - share * @y)
+  squared = (across / limit).powi(2) + (up / limit).powi(2)
   doubt = rounding_allowance * (1.0 + (@x.abs() + @y.abs()) / limit)
   if (squared - 1.0).abs() > doubt { return squared < 1.0 }
 
   [x, y, other_x, other_y, most] =
     in_one_unit([@x, @y, other.x, other.y, limit]) else panic("each number has its integer")
-  other_x.sub(x).pow(2).add(other_y.sub(y).pow(2)).compare(most.pow(2)) <= 0
+  other_x.sub(x).pow(2).add(other_y.sub(y).pow(2)).compare(most.mul_int(times).pow(2)) <= 0
 }
 
 // Far more than floats can be off by, as a share of their size.
@@ -28,9 +30,10 @@ fn in_one_unit(numbers: [F64]) -> List<Integer> {
   decimals.map(((digits, exponent)) => Integer.from_int(10).pow(exponent - unit).mul_int(digits))
 }
 
-// Visits each pair of places that are at most `reach` apart, with their distance. The lower
+// Visits each pair of places that are within `times` the limit, with their distance. The lower
 // position comes first, and the pairs are in order, since a seed deals out its fades in that order.
-pub fn each_pair_within(places: [Place], reach: F64, visit: fn(Size, Size, F64)) {
+pub fn each_pair_within(places: [Place], limit: F64, times: Int, visit: fn(Size, Size, F64)) {
+  reach = F64(times) * limit
   columns = bands(places.map(place => place.x), reach)
   rows = bands(places.map(place => place.y), reach)
   var cells = Map<(Int, Int), List<Size>>()
@@ -43,7 +46,8 @@ pub fn each_pair_within(places: [Place], reach: F64, visit: fn(Size, Size, F64))
       for row in rows[a] - 1..=rows[a] + 1 {
         cell = cells.get((column, row)) else continue
         for b in cell[cell.partition_point(b => b <= a)..] {
-          if (places[b].x - here.x).abs() <= reach and (places[b].y - here.y).abs() <= reach {
+          if may_be_within(here.x, places[b].x, reach)
+              and may_be_within(here.y, places[b].y, reach) {
             nearby.push(b)
           }
         }
@@ -52,10 +56,16 @@ pub fn each_pair_within(places: [Place], reach: F64, visit: fn(Size, Size, F64))
 
     nearby.sort()
     for b in nearby {
-      distance = here.distance(places[b])
-      if distance <= reach { visit(a, b, distance) }
+      if here.is_within(places[b], limit, times) { visit(a, b, here.distance(places[b])) }
     }
   }
+}
+
+// This is false only if the numbers as written are more than `reach` apart. Each float is within
+// half an epsilon of its number, as a share of its size.
+fn may_be_within(a: F64, b: F64, reach: F64) -> Bool {
+  slack = 4.0 * F64.epsilon()
+  (b - a).abs() <= reach + slack * reach + slack * a.abs()
 }
 
 // Gives each value the number of a band, so that values at most `width` apart are in the same band
@@ -63,7 +73,7 @@ pub fn each_pair_within(places: [Place], reach: F64, visit: fn(Size, Size, F64))
 fn bands(values: [F64], width: F64) -> List<Int> {
   var numbers = List.filled(values.size, 0), band = 0, start = values.min() else return []
   for at in List.filled_by(values.size, at => at).sorted_by(at => values[at]) {
-    if values[at] - start > width {
+    if not may_be_within(start, values[at], width) {
       band += 1
       start = values[at]
     }

@@ -1,6 +1,6 @@
 fn pairs_within(places: [Place], reach: F64) -> List<(Int, Int)> {
   var pairs = List<(Int, Int)>()
-  each_pair_within(places, reach, (a, b, _) => pairs.push((a, b)))
+  each_pair_within(places, reach, 1, (a, b, _) => pairs.push((a, b)))
   pairs
 }
 
@@ -58,4 +58,10 @@ test "the furthest places aren't within the longest limit" {
   expect Place { x: far, y: 0.0 }.is_within(Place { x: 0.0, y: 0.0 }, far)
   expect not Place { x: far, y: 1e-300 }.is_within(Place { x: 0.0, y: 0.0 }, far)
   expect not Place { x: far, y: 0.0 }.is_within(Place { x: -far, y: 0.0 }, far)
+}
+
+test "twice a limit may be more than a float can say" {
+  (west, east) = (Place { x: -1e308, y: 0.0 }, Place { x: 1e308, y: 0.0 })
+  expect west.is_within(east, 1e308, times: 2)
+  expect not west.is_within(Place { ..east, y: 1.0 }, 1e308, times: 2)
 }

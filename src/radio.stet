@@ -17,7 +17,7 @@ pub data Field {
 pub fn Field.members(self) -> Size { @layout.members() }
 
 const loss_per_decade = 40.0  // In decibels, as is usual for antennas near the ground.
-const horizon = 2.0           // Beyond this many ranges, a signal is neither heard nor interferes.
+const horizon = 2             // Beyond this many ranges, a signal is neither heard nor interferes.
 const fade_memory = 0.95      // From one slot to the next, so a fade lasts about 20 slots.
 
 // Strengths are in decibels above the weakest audible signal, and are the same in both directions.
@@ -39,11 +39,10 @@ pub fn Radio.new(field: Field, take rng: Rng) -> Radio {
 
   places = field.layout.places(edit rng)
   var links = List<Link>(), neighbors = List.filled(places.size, List<Neighbor>())
-  reach = horizon * field.range
-  each_pair_within(places, reach, (a, b, gap) => {
-    distance = max(gap, field.layout.least_distance())
-    if distance > reach { return }
+  each_pair_within(places, field.range, horizon, (a, b, gap) => {
+    if field.layout.least_distance() > F64(horizon) * field.range { return }
 
+    distance = max(gap, field.layout.least_distance())
     neighbors[a].push(Neighbor { id: b, link: links.size })
     neighbors[b].push(Neighbor { id: a, link: links.size })
     strength = field.usual_strength(distance, field.is_in_range(places[a], places[b]))
