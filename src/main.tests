@@ -518,3 +518,24 @@ test "sensors a millimeter more than twice the range apart have no link" with sc
       """
   })
 }
+
+test "two equally distant senders collide, and one that's a millimeter nearer is heard"
+    with scenarios {
+  (sensors, outcome) = each(
+    ("a,900,0\nb,1000,0\nc,1100,0", "a collision"),
+    ("a,900.1,0\nb,1000.1,0\nc,1100.1,0", "a collision"),
+    ("a,900.101,0\nb,1000.1,0\nc,1100.1,0", "a, who has news"),
+  )
+  arguments = "--range 150 --fading 0 --capture 0 --trace --seed 2 --slots 1"
+  with_tool(() => {
+    run = run_at("name,x,y\n{sensors}\n", arguments)
+    expect run.exit_code == 1 and run.stdout == """
+      slot 1: sensor a proposes prepare change=0 ballot=1.0 channel=15 voters=100
+      slot 1: sensor a sends prepare change=0 ballot=1.0 channel=15 voters=100
+      slot 1: sensor c proposes prepare change=0 ballot=1.2 channel=20 voters=001
+      slot 1: sensor c sends prepare change=0 ballot=1.2 channel=20 voters=001
+      slot 1: sensor b hears {outcome}
+
+      """
+  })
+}
