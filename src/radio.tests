@@ -244,7 +244,8 @@ fn Lattice.radio(self) -> Radio {
     @points.size,
     id => "s{id},{@points[id].0}e{@exponent},{@points[id].1}e{@exponent}",
   )
-  site_radio(lines.join(" "), F64.from_decimal(@range, @exponent))
+  field = calm_site(lines.join(" "), F64.from_decimal(@range, @exponent)).field
+  Radio(Field { ..field, capture: 0.0 }, random.new(1))
 }
 
 test "a site's links and neighbors are those that exact arithmetic gives" (seed: Int) {
@@ -255,4 +256,38 @@ test "a site's links and neighbors are those that exact arithmetic gives" (seed:
     expect radio.neighbors[a].map(other => other.id) == ids.filter(b => lattice.is_within(a, b, 2))
     expect radio.in_range_of(a) == ids.filter(b => lattice.is_within(a, b, 1))
   }
+}
+
+test "of two senders at a site, a listener only ever hears the nearer" (seed: Int) {
+  lattice = Lattice.draw(seed)
+  radio = lattice.radio()
+  for a in 1..lattice.points.size {
+    for b in 1..a {
+      (to_a, to_b) = (lattice.squared_distance(0, a), lattice.squared_distance(0, b))
+      if radio.listen(0, id => id == a or id == b) is :heard(sender) {
+        expect if sender == a { to_a < to_b } else { to_b < to_a }
+      }
+    }
+  }
+}
+
+test "a link's strength goes by its exact length, wherever a site is and however it's turned" (
+  seed: Int,
+) {
+  lattice = Lattice.draw(seed)
+  radio = lattice.radio()
+  meter = 10.0.powi(-lattice.exponent)
+  for other in radio.neighbors[0] {
+    length = max(F64(lattice.squared_distance(0, other.id)).sqrt(), meter)
+    expect (radio.links[other.link].strength - 40.0 * (F64(lattice.range) / length).log10()).abs()
+      < 1e-12
+  }
+
+  // This moves sensor 0 to the origin, and turns the site by the angle of a 3-4-5 triangle.
+  (east, north) = lattice.points[0]
+  points = lattice.points.map(
+    ((x, y)) => (6 * (x - east) - 8 * (y - north), 8 * (x - east) + 6 * (y - north))
+  )
+  turned = Lattice { points, range: 10 * lattice.range, exponent: lattice.exponent - 1 }
+  expect turned.radio().links == radio.links
 }
