@@ -17,7 +17,8 @@ None.
 10. Two different ballots of one change are never written the same.
 11. Without `--update`, every run is as it was before that option, except where rule 12 differs.
 12. At a site, distances go by the numbers as written, in any direction. A signal reaches exactly
-    twice the range.
+    twice the range, and with no fading, a listener never hears one of two equally distant senders
+    over the other.
 
 ## Other rules
 - A setting is a channel number. A decision is only recorded, and nobody retunes.
@@ -91,6 +92,8 @@ None.
 - A name is an ASCII letter followed by any letters, digits, `-` and `_`. Case matters.
 - A number may have a sign, decimals and an exponent. Up to 15 digits are taken exactly as written,
   so sensors at 200.1 and 300.1 are within a range of 100.
+- Strengths are rounded to about 15 digits, so two senders whose distances agree that far may count
+  as equally strong.
 - Sensors are numbered from 0 in the file's order, and stand exactly there for every seed. Two less
   than a meter apart count as a meter apart, so a range below 1 links nobody.
 - `--site` needs `--range`, in meters, and refuses `--columns` and `--rows`.

@@ -164,7 +164,8 @@ arithmetic that aren't proved safe are checked at run time.
 | That an updated proposer tries again, even if it keeps resetting | Drawn runs, and test/retries.sh has 400 of the default field |
 | That a run without `--update` is as it was | Exact examples from before that option |
 | Path loss, the horizon, collisions and capture | Against a plain model, for every listener |
-| Which sensors are within range | Against measuring every pair, and at decimal distances of just the range |
+| Which sensors are within the range, and within twice it | Against measuring every pair, and against exact arithmetic at drawn sites with decimal places |
+| That equally distant senders are equally strong, and that moving or turning a site changes no link | At the same drawn sites |
 | Reading a site, and finding sensors by name | Examples, and generated numbers |
 | The groups of `--coverage` | Examples, and against who decides in runs with no fading |
 | What `--coverage` says of each loss | Against the groups shown when that sensor is dead too, and against a plain search of every graph of six nodes |
@@ -185,7 +186,7 @@ arithmetic that aren't proved safe are checked at run time.
 |-|-|
 | A sensor's rules | voters, packet, sensor, and pacer for when to speak |
 | All the sensors, and why they agree | network has the claims, and agreement their proof |
-| Where sensors stand | layout, site, places |
+| Where sensors stand | layout, site, places, and lengths for exact distances |
 | The simulator | scenario, radio, record, and simulation, which has the claims about a run, with downtime and isolation for their proofs |
 | Who is cut off | coverage, splits |
 | The command | main, options, labels, report, maps, chart, slot_log, survey |

@@ -1,9 +1,9 @@
 // Points on flat ground, and which of them are near each other.
-import big { Integer }
+import ./lengths { Point }
 
 pub data Place { x: F64, y: F64 }
 
-pub fn Place.distance(self, other: Place) -> F64 { (other.x - @x).hypot(other.y - @y) }
+fn Place.point(self) -> Point { Point(@x, @y) }
 
 // They're at most `times` the limit apart. This goes by the decimals that were written, so 200.1
 // and 300.1 are within 100, although their floats are a little further apart.
@@ -14,24 +14,15 @@ pub fn Place.is_within(self, other: Place, limit: F64, times: Int = 1) -> Bool {
   squared = (across / limit).powi(2) + (up / limit).powi(2)
   doubt = rounding_allowance * (1.0 + (@x.abs() + @y.abs()) / limit)
   if (squared - 1.0).abs() > doubt { return squared < 1.0 }
-
-  [x, y, other_x, other_y, most] =
-    in_one_unit([@x, @y, other.x, other.y, limit]) else panic("each number has its integer")
-  other_x.sub(x).pow(2).add(other_y.sub(y).pow(2)).compare(most.mul_int(times).pow(2)) <= 0
+  @point().is_within(other.point(), limit, times)
 }
 
 // Far more than floats can be off by, as a share of their size.
 const rounding_allowance = 1e-13
 
-// The numbers as they print, all multiplied by a power of ten that makes them whole.
-fn in_one_unit(numbers: [F64]) -> List<Integer> {
-  decimals = numbers.map(number => number.decimal_digits() else panic("lengths are finite"))
-  unit = decimals.map(((_, exponent)) => exponent).min() else return []
-  decimals.map(((digits, exponent)) => Integer.from_int(10).pow(exponent - unit).mul_int(digits))
-}
-
-// Visits each pair of places that are within `times` the limit, with their distance. The lower
-// position comes first, and the pairs are in order, since a seed deals out its fades in that order.
+// Visits each pair of places that are within `times` the limit, with the logarithm of their
+// distance. The lower position comes first, and the pairs are in order, since a seed deals out its
+// fades in that order.
 pub fn each_pair_within(places: [Place], limit: F64, times: Int, visit: fn(Size, Size, F64)) {
   reach = F64(times) * limit
   columns = bands(places.map(place => place.x), reach)
@@ -39,6 +30,7 @@ pub fn each_pair_within(places: [Place], limit: F64, times: Int, visit: fn(Size,
   var cells = Map<(Int, Int), List<Size>>()
   for at in 0..places.size { cells.get_or_insert((columns[at], rows[at]), []).push(at) }
 
+  points = places.map(place => place.point())
   var nearby = List<Size>()
   for a, here in places {
     nearby.clear()
@@ -56,7 +48,7 @@ pub fn each_pair_within(places: [Place], limit: F64, times: Int, visit: fn(Size,
 
     nearby.sort()
     for b in nearby {
-      if here.is_within(places[b], limit, times) { visit(a, b, here.distance(places[b])) }
+      if here.is_within(places[b], limit, times) { visit(a, b, points[a].log_distance(points[b])) }
     }
   }
 }

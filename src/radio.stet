@@ -39,13 +39,14 @@ pub fn Radio.new(field: Field, take rng: Rng) -> Radio {
 
   places = field.layout.places(edit rng)
   var links = List<Link>(), neighbors = List.filled(places.size, List<Neighbor>())
-  each_pair_within(places, field.range, horizon, (a, b, gap) => {
+  log_least = field.layout.least_distance().log10()
+  each_pair_within(places, field.range, horizon, (a, b, log_gap) => {
     if field.layout.least_distance() > F64(horizon) * field.range { return }
 
-    distance = max(gap, field.layout.least_distance())
+    log_distance = max(log_gap, log_least)
     neighbors[a].push(Neighbor { id: b, link: links.size })
     neighbors[b].push(Neighbor { id: a, link: links.size })
-    strength = field.usual_strength(distance, field.is_in_range(places[a], places[b]))
+    strength = field.usual_strength(log_distance, field.is_in_range(places[a], places[b]))
     links.push(Link { strength, fade: rng.normal() })
   })
 
@@ -57,8 +58,8 @@ fn Field.is_in_range(self, a: Place, b: Place) -> Bool {
 }
 
 // A link is audible exactly when it's in range, however its distance and the logarithms round.
-fn Field.usual_strength(self, distance: F64, is_in_range: Bool) -> F64 {
-  strength = loss_per_decade * (@range.log10() - distance.log10())
+fn Field.usual_strength(self, log_distance: F64, is_in_range: Bool) -> F64 {
+  strength = loss_per_decade * (@range.log10() - log_distance)
   if is_in_range { max(strength, 0.0) } else { min(strength, -F64.epsilon()) }
 }
 
