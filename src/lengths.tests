@@ -8,7 +8,9 @@ test "the quick square has just the slow one's digits" (seed: Int) {
   })
 
   (here, there) = (Point(numbers[0], numbers[1]), Point(numbers[2], numbers[3]))
-  if here.quick_square(there) is some(square) { expect square == here.slow_square(there) }
+  if here.quick_leading_digits(there) is some(square) {
+    expect square == here.slow_leading_digits(there)
+  }
 }
 
 test "a length is the same in any place and direction, however large or fine its numbers are" {
