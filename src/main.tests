@@ -65,6 +65,19 @@ test "a report, a trace and a survey are each of the scenario that was asked for
   })
 }
 
+test "--dead takes a sensor's number with a plus sign" with scenarios {
+  with_tool(() => {
+    run = run_command("--columns 5 --rows 1 --dead +4 --coverage")
+    expect run.exit_code == 0 and run.stdout == """
+      5 sensors in a field of 5 by 1, with 1.6 neighbors on average. A majority is 3.
+      Group of 4, a majority: 0, 1, 2, 3
+      Losing 1 leaves no majority.
+      Losing 2 leaves no majority.
+
+      """
+  })
+}
+
 test "a wrong command line exits with 2, and says why" with scenarios {
   (arguments, reason) = each(
     ("96:15", "there's no sensor 96: they're numbered from 0 to 95"),
@@ -72,6 +85,7 @@ test "a wrong command line exits with 2, and says why" with scenarios {
     ("15", "must be SENSOR:CHANNEL"),
     ("0:15,", "must be SENSOR:CHANNEL"),
     ("0:-1", "must be SENSOR:CHANNEL"),
+    ("--columns 5 --rows 1 +4:15", "must be SENSOR:CHANNEL"),
     ("0:15,0:20", "from different sensors"),
     ("--trace --runs 2", "can't go with --runs"),
     ("--coverage --trace", "--coverage can't go with"),
@@ -95,6 +109,44 @@ test "a wrong command line exits with 2, and says why" with scenarios {
 }
 
 // How a run ends
+
+test "a settled report has each change in turn, with its maps" with scenarios {
+  with_tool(() => {
+    run = run_command("--columns 3 --rows 2 --maps 2 --dead 4 0:11,5:12 2:26")
+    expect run.exit_code == 0 and run.stdout == """
+      6 sensors in a field of 3 by 2, with 3.3 neighbors on average. A majority is 4.
+
+      Change 0: channel 11, decided by 5 of 6
+        slot    1  sensor 0 starts ballot 1.0 for channel 11
+        slot    1  sensor 5 starts ballot 1.5 for channel 12
+        slot   30  sensor 0 has a majority of promises for 1.0, and offers channel 11
+        slot   47  sensor 5 has a majority of promises for 1.5, and offers channel 11
+        slot   63  sensor 0 decides channel 11 on 4 acceptances of 1.5
+        slot   66  sensor 5 decides channel 11 on 4 acceptances of 1.5
+
+        slot 33     slot 66
+        A1 A3 A3    ## ## ##
+        A3 >< b1    ## >< ##
+
+      Change 1: channel 26, decided by 5 of 6
+        slot   66  sensor 2 starts ballot 1.2 for channel 26
+        slot   86  sensor 2 has a majority of promises for 1.2, and offers channel 26
+        slot  100  sensor 0 decides channel 26 on 4 acceptances of 1.2
+        slot  107  sensor 5 decides channel 26 on 4 acceptances of 1.2
+
+        slot 86     slot 107
+        a+ a+ A1    ## ## ##
+        a+ >< a+    ## >< ##
+
+      b3  holds promises from 3 tenths of the members, for the second rival (a, b, ...)
+      B3  the same for acceptances    b+  a majority
+      ##  decided    .  holds no votes    --  resetting    ><  dead
+
+      Settled in 107 slots: 118 packets sent, 146 receptions, 11 collisions, 0 resets.
+
+      """
+  })
+}
 
 test "a field that can't settle exits with 1" with scenarios {
   trouble = each("--dead 1 --dead 2", "--resets 1", "--range 0.1", "--slots 1")

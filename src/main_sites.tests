@@ -2,7 +2,7 @@
 import server/scenarios
 import ./main { river, run_at, with_tool }
 
-// Names, and what is refused
+// Reports, traces and refusals
 
 test "a site's report names its sensors" with scenarios {
   with_tool(() => {
@@ -19,6 +19,41 @@ test "a site's report names its sensors" with scenarios {
 
       Still waiting: kopje.
       Not settled after 400 slots: 147 packets sent, 163 receptions, 6 collisions, 1 reset.
+
+      """
+  })
+}
+
+// A map's empty rows still have their indent.
+fn empty_rows(count: Size) -> Text { List.filled(count, "  ").join("\n") }
+
+test "a site's report has a map, with the dead and the undecided in their places" with scenarios {
+  with_tool(() => {
+    run = run_at(river, "--range 500 --fading 0 --dead weir --slots 200 --maps 1 ford:15")
+    expect run.exit_code == 1 and run.stdout == """
+      7 sensors at the site, with 1.4 neighbors on average. A majority is 4.
+
+      Change 0: channel 15, decided by 5 of 7
+        slot    1  sensor ford starts ballot 1.0 for channel 15
+        slot   19  sensor ford has a majority of promises for 1.0, and offers channel 15
+        slot   39  sensor ridge decides channel 15 on 4 acceptances of 1.0
+        slot   45  sensor ford decides channel 15 on 4 acceptances of 1.0
+
+        slot 45
+         .
+      {empty_rows(4)}
+                                                                                   ><
+                                                           ##       ##
+      {empty_rows(2)}
+                                                                          ##       ##
+                                                     ##
+
+      b3  holds promises from 3 tenths of the members, for the second rival (a, b, ...)
+      B3  the same for acceptances    b+  a majority
+      ##  decided    .  holds no votes    --  resetting    ><  dead
+
+      Still waiting: kopje.
+      Not settled after 200 slots: 85 packets sent, 110 receptions, 2 collisions, 0 resets.
 
       """
   })
@@ -130,6 +165,61 @@ test "two equally distant senders collide, and one that's a millimeter nearer is
       slot 1: sensor c proposes prepare change=0 ballot=1.2 channel=20 voters=001
       slot 1: sensor c sends prepare change=0 ballot=1.2 channel=20 voters=001
       slot 1: sensor b hears {outcome}
+
+      """
+  })
+}
+
+// These count as a meter apart.
+const post = "name,x,y\ncam,512000.35,7250000.1\nmic,512000.35,7250000.4\n"
+
+test "at a range of half a meter, fading can link two sensors on one post" with scenarios {
+  with_tool(() => {
+    run = run_at(post, "--range 0.5 --fading 12 --maps 0 cam:15")
+    expect run.exit_code == 0 and run.stdout == """
+      2 sensors at the site, with 0.0 neighbors on average. A majority is 2.
+
+      Change 0: channel 15, decided by 2 of 2
+        slot    1  sensor cam starts ballot 1.0 for channel 15
+        slot   69  sensor cam starts ballot 2.0 for channel 15
+        slot   71  sensor cam has a majority of promises for 2.0, and offers channel 15
+        slot   76  sensor mic decides channel 15 on 2 acceptances of 2.0
+        slot   80  sensor cam decides channel 15 on 2 acceptances of 2.0
+
+      Settled in 80 slots: 16 packets sent, 6 receptions, 0 collisions, 0 resets.
+
+      """
+  })
+}
+
+test "at any shorter range, nothing links two sensors on one post" with scenarios {
+  with_tool(() => {
+    run = run_at(post, "--range 0.49 --fading 12 --maps 0 --slots 500 cam:15")
+    expect run.exit_code == 1 and run.stdout == """
+      2 sensors at the site, with 0.0 neighbors on average. A majority is 2.
+
+      Change 0: undecided
+        slot    1  sensor cam starts ballot 1.0 for channel 15
+        slot   69  sensor cam starts ballot 2.0 for channel 15
+        slot  190  sensor cam starts ballot 3.0 for channel 15
+
+      Still waiting: cam, mic.
+      Not settled after 500 slots: 32 packets sent, 0 receptions, 0 collisions, 1 reset.
+
+      """
+  })
+}
+
+test "the nearer sender is heard, even if a float can't hold the squares" with scenarios {
+  site = "name,x,y\na,-3e200,4e200\nb,0,0\nc,6e200,0\n"
+  with_tool(() => {
+    run = run_at(site, "--range 6e200 --fading 0 --capture 3 --trace --seed 2 --slots 1")
+    expect run.exit_code == 1 and run.stdout == """
+      slot 1: sensor a proposes prepare change=0 ballot=1.0 channel=15 voters=100
+      slot 1: sensor a sends prepare change=0 ballot=1.0 channel=15 voters=100
+      slot 1: sensor c proposes prepare change=0 ballot=1.2 channel=20 voters=001
+      slot 1: sensor c sends prepare change=0 ballot=1.2 channel=20 voters=001
+      slot 1: sensor b hears a, who has news
 
       """
   })

@@ -216,3 +216,22 @@ test "a ballot that's started after an update isn't written like the forgotten o
     expect log.contains("slot 89: sensor 4 proposes prepare change=0 ballot=1.4u1 channel=20")
   })
 }
+
+test "an updated proposer that keeps resetting still starts a ballot" with scenarios {
+  with_tool(() => {
+    run = run_command("--columns 3 --rows 2 --resets 0.1 --update 0@10 --maps 0 0:15")
+    expect run.exit_code == 0 and run.stdout == """
+      6 sensors in a field of 3 by 2, with 3.3 neighbors on average. A majority is 4.
+
+      Change 0: channel 15, decided by 6 of 6
+        slot    1  sensor 0 starts ballot 1.0 for channel 15
+        slot   54  sensor 0 starts ballot 1.0u1 for channel 15
+        slot  121  sensor 0 has a majority of promises for 1.0u1, and offers channel 15
+        slot  136  sensor 5 decides channel 15 on 4 acceptances of 1.0u1
+        slot  553  sensor 0 decides channel 15 on 4 acceptances of 1.0u1
+
+      Settled in 553 slots: 111 packets sent, 130 receptions, 5 collisions, 176 resets, 1 update.
+
+      """
+  })
+}
