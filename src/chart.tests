@@ -1,4 +1,4 @@
-fn chart_of(points: [(F64, F64)]) -> Chart { to_scale(points.map(((x, y)) => Place { x, y })) }
+fn chart_of(points: [(F64, F64)]) -> Chart { to_scale(points.map(((x, y)) => Place(x, y))) }
 
 test "north is up and east is right, at one scale" {
   // 23 rows of 10 meters, and columns of 15.

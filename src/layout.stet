@@ -46,9 +46,8 @@ pub fn Layout.named(self, name: Str) -> SensorId? {
 
 pub fn Layout.places(self, edit rng: Rng) -> List<Place> {
   match self {
-    :grid(columns, _) => List.filled_by(@members(), id => Place {
-      x: displaced(id % columns, edit rng),
-      y: displaced(id / columns, edit rng),
+    :grid(columns, _) => List.filled_by(@members(), id => {
+      Place(displaced(id % columns, edit rng), displaced(id / columns, edit rng))
     })
     :site(site) => site.sensors.values()
   }

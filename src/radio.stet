@@ -40,10 +40,10 @@ pub fn Radio.new(field: Field, take rng: Rng) -> Radio {
   places = field.layout.places(edit rng)
   var links = List<Link>(), neighbors = List.filled(places.size, List<Neighbor>())
   log_least = field.layout.least_distance().log10()
-  each_pair_within(places, field.range, horizon, (a, b, log_gap) => {
+  each_pair_within(places, field.range, horizon, (a, b) => {
     if field.layout.least_distance() > F64(horizon) * field.range { return }
 
-    log_distance = max(log_gap, log_least)
+    log_distance = max(places[a].length_to(places[b]).log10(), log_least)
     neighbors[a].push(Neighbor { id: b, link: links.size })
     neighbors[b].push(Neighbor { id: a, link: links.size })
     strength = field.usual_strength(log_distance, field.is_in_range(places[a], places[b]))

@@ -49,7 +49,7 @@ fn add_sensor(edit sensors: Map<Text, Place>, fields: [Str]) {
   if not is_name(name) { fail Fault.bad_name }
   (some(x), some(y)) = (east.to_float(), north.to_float()) else fail Fault.bad_number
   if sensors.has(name) { fail Fault.repeated_name }
-  sensors[name] = Place { x, y }
+  sensors[name] = Place(x, y)
 }
 
 pub fn is_name(text: Str) -> Bool {

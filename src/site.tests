@@ -1,8 +1,7 @@
 test "sensors keep the file's order and places, and case matters" {
   site = Site.parse("name,x,y\noak,-2000,900.25\nOak,+.5,1e3\nZ9-_,0,0\n")
   expect site.sensors.keys() == ["oak", "Oak", "Z9-_"]
-  expect site.sensors.values()
-    == [Place { x: -2000.0, y: 900.25 }, Place { x: 0.5, y: 1000.0 }, Place { x: 0.0, y: 0.0 }]
+  expect site.sensors.values() == [Place(-2000.0, 900.25), Place(0.5, 1000.0), Place(0.0, 0.0)]
 }
 
 test "a byte order mark, CRLF, blank lines and spaces change nothing" {
@@ -56,7 +55,7 @@ test "bytes that aren't UTF-8 are refused by their line, in their turn" {
 test "any finite place reads back as written, and any other is refused" (x: F64, y: F64) {
   contents = "name,x,y\nford,{x},{y}"
   if x.is_finite() and y.is_finite() {
-    expect Site.parse(contents).sensors["ford"] == Place { x, y }
+    expect Site.parse(contents).sensors["ford"] == Place(x, y)
   } else {
     expect Site.parse(contents) fails :at_line(2, :bad_number)
   }
