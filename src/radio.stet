@@ -1,7 +1,7 @@
 // The radio channel: who is near enough to hear whom, how links fade, and what collisions destroy.
 import random { Rng }
 import ./layout { Layout }
-import ./places { Place, each_pair_within }
+import ./places { each_pair_within }
 import ./voters { SensorId }
 
 pub type Distance = F64 where 0.0 < it < F64.infinity(), "must be above 0"
@@ -39,22 +39,25 @@ pub fn Radio.new(field: Field, take rng: Rng) -> Radio {
 
   places = field.layout.places(edit rng)
   var links = List<Link>(), neighbors = List.filled(places.size, List<Neighbor>())
-  log_least = field.layout.least_distance().log10()
-  each_pair_within(places, field.range, horizon, (a, b) => {
-    if field.layout.least_distance() > F64(horizon) * field.range { return }
-
-    log_distance = max(places[a].length_to(places[b]).log10(), log_least)
-    neighbors[a].push(Neighbor { id: b, link: links.size })
-    neighbors[b].push(Neighbor { id: a, link: links.size })
-    strength = field.usual_strength(log_distance, field.is_in_range(places[a], places[b]))
-    links.push(Link { strength, fade: rng.normal() })
-  })
+  if field.greatest_strength() is some(greatest) {
+    each_pair_within(places, field.range, horizon, (a, b) => {
+      neighbors[a].push(Neighbor { id: b, link: links.size })
+      neighbors[b].push(Neighbor { id: a, link: links.size })
+      log_distance = places[a].length_to(places[b]).log10()
+      strength = field.usual_strength(log_distance, places[a].is_within(places[b], field.range))
+      links.push(Link { strength: min(strength, greatest), fade: rng.normal() })
+    })
+  }
 
   Radio { field, links, neighbors, rng }
 }
 
-fn Field.is_in_range(self, a: Place, b: Place) -> Bool {
-  @layout.least_distance() <= @range and a.is_within(b, @range)
+// Sensors never count as closer than the layout's least distance, so no link is stronger than one
+// of that length. Returns none if even that is beyond the horizon, and so there are no links.
+fn Field.greatest_strength(self) -> F64? {
+  least = @layout.least_distance()
+  if least > F64(horizon) * @range { return none }
+  @usual_strength(least.log10(), least <= @range)
 }
 
 // A link is audible exactly when it's in range, however its distance and the logarithms round.
