@@ -2,8 +2,8 @@
 // has heard, and a reset loses it. It decides how fast the field agrees, but never whether it's
 // safe.
 import random { Rng }
-import ./packet { Ballot, Change, no_ballot }
-import ./sensor { Reaction }
+import ./packet { Change }
+import ./sensor { Outlook, Reaction }
 
 // Neighbors tend to learn the same news in the same slot, so they mustn't all repeat it at once.
 const eager_chance = 0.25
@@ -17,11 +17,16 @@ const idle_chance = 0.03
 const first_patience = 60
 const retry_chance = 0.1
 
+// Resets may restart that wait forever, and a stranded proposer can't count on any ballot to finish
+// meanwhile. So once it has reset, it draws in each slot instead. That needs no memory, and takes
+// as long as a first wait on average.
+const stranded_chance = 1.0 / F64(first_patience)
+
 pub type Pacer {
   repeats_left: Size = 0,
   debt: Debt? = none,
   quiet_slots: Size = 0,
-  was_reset: Bool = false,  // The sensor last started from a reset.
+  follows_reset: Bool = false,  // The sensor last started from a reset.
 }
 
 // A decided change whose certificate a neighbor may lack.
@@ -29,7 +34,7 @@ type Debt { change: Change, repeats_left: Size = repeats }
 
 pub fn Pacer.new() -> Pacer { Pacer {} }
 
-pub fn Pacer.after_reset() -> Pacer { Pacer { was_reset: true } }
+pub fn Pacer.after_reset() -> Pacer { Pacer { follows_reset: true } }
 
 pub fn Pacer.note_news(edit self) {
   @repeats_left = repeats
@@ -80,22 +85,17 @@ pub fn Pacer.next_slot(edit self, current: Change, edit rng: Rng) -> Change? {
   current
 }
 
-// For a sensor that has a channel to propose. It starts at once unless a ballot is under way.
-// A stranded sensor knows that one was, even before it hears of it again.
-pub fn Pacer.should_propose(
-  self,
-  promised: Ballot,
-  edit rng: Rng,
-  is_stranded: Bool = false,
-) -> Bool {
-  if promised == no_ballot and not is_stranded { return true }
+// For a sensor that has a channel to propose. It starts at once, draws, or waits.
+pub fn Pacer.should_propose(self, outlook: Outlook, edit rng: Rng) -> Bool {
+  match outlook {
+    :not_begun => true
+    :stranded(_) if @follows_reset => rng.chance(stranded_chance)
+    :under_way(round) | :stranded(round) => @has_waited_out(round) and rng.chance(retry_chance)
+  }
+}
 
-  // Resets may restart the wait forever, and a stranded sensor can't count on any ballot to finish
-  // meanwhile. Dice need no memory, and take as long as a first wait on average.
-  if is_stranded and @was_reset { return rng.chance(1.0 / F64(first_patience)) }
-
-  // Those dice can take the rounds so high that the wait is longer than any run.
-  round = if promised == no_ballot { 1 } else { promised.round }
+fn Pacer.has_waited_out(self, round: Size) -> Bool {
+  // A stranded proposer's draws can take the round so high that the wait is too long to count.
   patience = 2.checked_pow(round - 1)?.checked_mul(first_patience) else return false
-  @quiet_slots > patience and rng.chance(retry_chance)
+  @quiet_slots > patience
 }

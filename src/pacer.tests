@@ -1,5 +1,3 @@
-import ./samples { ballot }
-
 // The changes that a sensor on change 5 transmits about, over these slots.
 fn Pacer.run(edit self, slots: Size) -> List<Change> {
   var rng = random.new(1), sent = List<Change>()
@@ -8,15 +6,6 @@ fn Pacer.run(edit self, slots: Size) -> List<Change> {
   }
 
   sent
-}
-
-fn Pacer.would_retry(self, round: Size) -> Bool {
-  var rng = random.new(1)
-  for _ in 0..200 {
-    if @should_propose(ballot(round, 0), edit rng) { return true }
-  }
-
-  false
 }
 
 test "an idle sensor mostly listens, but is never silent for good" {
@@ -30,19 +19,6 @@ test "the neighbor that is furthest behind gets its certificate three times" {
   pacer.note_packet(:sender_behind, heard: 2, current: 5)
   pacer.note_packet(:sender_behind, heard: 3, current: 5)
   expect pacer.run(1000)[..4] == [2, 2, 2, 5]
-}
-
-test "a proposer waits twice as long in each round, and news restarts its wait" {
-  var pacer = Pacer(), rng = random.new(1)
-  expect pacer.should_propose(no_ballot, edit rng)
-  _ = pacer.run(60)
-  expect not pacer.would_retry(1)
-  _ = pacer.run(1)
-  expect pacer.would_retry(1) and not pacer.would_retry(2)
-  _ = pacer.run(179)
-  expect pacer.would_retry(2) and not pacer.would_retry(3)
-  pacer.note_packet(:learned, heard: 5, current: 5)
-  expect not pacer.would_retry(1)
 }
 
 // How many packets the pacer sends before it goes back to being idle.
@@ -94,33 +70,53 @@ test "an eager sensor sends in a quarter of the slots, shared evenly between new
   expect 420 <= choices.count(choice => choice == 5) <= 580
 }
 
-test "a proposer's patience ends 60, 120 or 240 slots after the last news" {
-  (round, patience) = each((1, 60), (2, 120), (3, 240))
-  var pacer = Pacer()
-  pacer.note_news()
-  _ = pacer.run(patience)
-  expect not pacer.would_retry(round)
-  _ = pacer.run(1)
-  expect pacer.would_retry(round)
-}
-
-test "a proposer that abstains waits 60 slots, even if it has heard of no ballot" {
-  var pacer = Pacer(), rng = random.new(1)
-  slots = each(60, 61)
-  _ = pacer.run(slots)
-  tries = List.filled_by(200, _ => pacer.should_propose(no_ballot, edit rng, is_stranded: true))
-  expect tries.has(true) == (slots == 61)
-}
-
-test "after a reset, a stranded proposer tries in one slot of 60, and any other still waits" {
-  (promised, is_stranded, least, most) =
-    each((no_ballot, true, 160, 240), (ballot(9, 0), true, 160, 240), (ballot(1, 0), false, 0, 0))
+fn Pacer.would_retry(self, outlook: Outlook) -> Bool {
   var rng = random.new(1)
-  tries =
-    List.filled_by(12_000, _ => Pacer.after_reset().should_propose(promised, edit rng, is_stranded))
-  expect least <= tries.count(did_try => did_try) <= most
+  for _ in 0..200 {
+    if @should_propose(outlook, edit rng) { return true }
+  }
+
+  false
+}
+
+test "a proposer that knows of no ballot starts at once" {
+  var rng = random.new(1)
+  expect each(Pacer(), Pacer.after_reset()).should_propose(:not_begun, edit rng)
+}
+
+// From now, the proposer waits just this many quiet slots, and then stays willing to retry.
+fn Pacer.expect_wait(edit self, outlook: Outlook, slots: Size) {
+  expect not @would_retry(outlook)
+  _ = @run(slots)
+  expect not @would_retry(outlook)
+  _ = @run(1)
+  expect @would_retry(outlook)
+  _ = @run(slots)
+  expect @would_retry(outlook)
+}
+
+test "a proposer's wait doubles each round, and any news restarts it, even if it's stranded" {
+  (round, patience) = each((1, 60), (2, 120), (3, 240))
+  outlook = each(Outlook.under_way(round), Outlook.stranded(round))
+  var pacer = Pacer()
+  pacer.expect_wait(outlook, patience)
+  pacer.note_news()
+  pacer.expect_wait(outlook, patience)
+  pacer.note_packet(:learned, heard: 5, current: 5)
+  pacer.expect_wait(outlook, patience)
 }
 
 test "a wait that's too long to count never ends" {
-  expect not Pacer { quiet_slots: 1_000_000 }.would_retry(each(58, 59, 63, 64, 1000))
+  expect not Pacer { quiet_slots: 1_000_000 }.would_retry(:under_way(each(58, 59, 63, 64, 1000)))
+}
+
+test "after a reset, a stranded proposer tries in one slot of 60, and any other still waits" {
+  (outlook, least, most) = each(
+    (Outlook.stranded(1), 160, 240),
+    (Outlook.stranded(9), 160, 240),
+    (Outlook.under_way(1), 0, 0),
+  )
+  var rng = random.new(1)
+  tries = List.filled_by(12_000, _ => Pacer.after_reset().should_propose(outlook, edit rng))
+  expect least <= tries.count(did_try => did_try) <= most
 }

@@ -47,6 +47,13 @@ pub type Reaction =
   | sender_behind  // The receiver has something that the sender lacks.
   | sender_ahead   // It was about a change that the receiver hasn't reached.
 
+// Whether a proposer can expect its change to be decided without a new ballot. The round is the
+// highest that it knows has begun.
+pub type Outlook =
+  | not_begun               // It knows of no ballot.
+  | under_way(round: Size)  // It holds a ballot that can finish.
+  | stranded(round: Size)   // An update has left it with no ballot that it knows can finish.
+
 pub type Outcome = waiting | opened_acceptance | decided
 
 pub fn Sensor.new(id: SensorId, members: Size) -> Sensor {
@@ -79,9 +86,15 @@ pub fn Sensor.abstains_from(self) -> Change? {
   if @is_abstaining() { @change() } else { none }
 }
 
-// An update has left it with no ballot that it knows can finish. It has heard of none since, or is
-// collecting promises for one of its own that it has forgotten, and so will never open.
-pub fn Sensor.is_stranded(self) -> Bool {
+pub fn Sensor.outlook(self) -> Outlook {
+  // It only abstains if it has voted, so the first round has begun even if it remembers none.
+  if @is_stranded() { return :stranded(max(@promised().round, 1)) }
+  if @promised() == no_ballot { :not_begun } else { :under_way(@promised().round) }
+}
+
+// It has heard of no ballot since an update, or is collecting promises for one of its own that it
+// has forgotten, and so will never open.
+fn Sensor.is_stranded(self) -> Bool {
   @is_abstaining() and match @last_vote.phase {
     :beacon => true
     :prepare => @promised().proposer == @id and @promised().wipes != @wipes

@@ -185,16 +185,21 @@ test "a proposer whose votes were wiped opens only a ballot that it has started 
 
 test "a wiped proposer is stranded until it holds a ballot that can finish" {
   var sensor = Sensor(2, 5)
-  expect not sensor.is_stranded()
+  expect sensor.outlook() == :not_begun
   sensor.propose(20)
+  expect sensor.outlook() == :under_way(1)
   sensor.update()
-  expect sensor.is_stranded()
+  expect sensor.outlook() == :stranded(1)
 
-  (phase, proposer, is_stranded) =
-    each((Phase.prepare, 2, true), (Phase.accept, 2, false), (Phase.prepare, 4, false))
-  _ = sensor.hear(packet_of(phase, ballot(1, proposer), 20, [proposer]))
+  round = each(1, 3)
+  (phase, proposer, outlook) = each(
+    (Phase.prepare, 2, Outlook.stranded(round)),
+    (Phase.accept, 2, Outlook.under_way(round)),
+    (Phase.prepare, 4, Outlook.under_way(round)),
+  )
+  _ = sensor.hear(packet_of(phase, ballot(round, proposer), 20, [proposer]))
   sensor.reset()
-  expect sensor.is_stranded() == is_stranded
+  expect sensor.outlook() == outlook
   sensor.propose(20)
-  expect not sensor.is_stranded()
+  expect sensor.outlook() == :under_way(round + 1)
 }

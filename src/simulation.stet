@@ -209,8 +209,7 @@ fn Simulation.propose(edit self, id: SensorId, observe: fn(SensorId, Event)) {
   claim @differs_only_at(old self, id)
 
   channel = @scenario.wish(id, @change_of(id)) else return
-  (promised, is_stranded) = (@network.sensors[id].promised(), @network.sensors[id].is_stranded())
-  if not @pacers[id].should_propose(promised, edit @rng, is_stranded) { return }
+  if not @pacers[id].should_propose(@network.sensors[id].outlook(), edit @rng) { return }
   @network.propose(id, channel)
   @pacers[id].note_news()
   observe(id, :proposed(@network.sensors[id].held))
