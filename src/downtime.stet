@@ -1,4 +1,4 @@
-// What it means for a sensor to be down for an update. None of this is compiled.
+// What it means for a sensor to be down. None of this is compiled.
 part of simulation
 
 // Each living sensor is down for the whole downtime of each of its updates, and holds no votes.
@@ -20,10 +20,12 @@ spec fn Simulation.honors(self, update: Update) -> Bool {
   }
 }
 
-spec fn Simulation.differs_only_at(self, past: Simulation, actor: SensorId) -> Bool {
+// In the same slot, one sensor may have gone down or come back, and it has the same decisions.
+spec fn Simulation.switched_only(self, past: Simulation, id: SensorId) -> Bool {
   @slot == past.slot
-    and identical(@power, past.power)
-    and @network.differs_only_at(past.network, actor)
+    and @network.differs_only_at(past.network, id)
+    and identical(@network.sensors[id].decisions, past.network.sensors[id].decisions)
+    and every other, power in past.power { other == id or @power[other] == power }
 }
 
 // Nothing has happened to any sensor that's down.

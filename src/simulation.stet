@@ -152,7 +152,13 @@ pub fn Simulation.step(edit self, observe: fn(SensorId, Event)) {
       }
     }
 
-    @update_power(id, observe)
+    if @is_due_for_update(id) {
+      @update(id, observe)
+    } else {
+      @wake_after_downtime(id)
+      @reset_by_chance(id, observe)
+    }
+
     if @power[id] == :on { awake.push(id) }
   }
 
@@ -173,35 +179,51 @@ pub fn Simulation.step(edit self, observe: fn(SensorId, Event)) {
   }
 }
 
-fn Simulation.update_power(edit self, id: SensorId, observe: fn(SensorId, Event)) {
-  claim every other, power in old @power { other == id or @power[other] == power }
-  claim @slot == old @slot and @network.differs_only_at(old @network, id)
-  claim identical(@network.sensors[id].decisions, old @network.sensors[id].decisions)
-  claim if old @power[id] == :dead {
-    @power[id] == :dead
-  } else if @scenario.updates.has(Update { sensor: id, slot: @slot }) {
-    @power[id] == :restarting(@slot) and @network.sensors[id].held.phase == :beacon
-  } else if old @power[id] is :restarting(since) and @slot - since < @scenario.downtime {
-    @power[id] == old @power[id] and identical(@network.sensors[id], old @network.sensors[id])
-  } else {
-    true
-  }
+fn Simulation.is_due_for_update(self, id: SensorId) -> Bool {
+  @scenario.updates.has(Update { sensor: id, slot: @slot }) and @power[id] != :dead
+}
 
-  if @scenario.updates.has(Update { sensor: id, slot: @slot }) and @power[id] != :dead {
-    @power[id] = :restarting(@slot)
-    @network.update(id)
-    @pacers[id] = Pacer()
-    observe(id, :updated(@network.sensors[id].abstains_from()))
-    return
+// Installs new firmware. The downtime starts from now, even if the sensor was already down.
+fn Simulation.update(edit self, id: SensorId, observe: fn(SensorId, Event)) {
+  proved require id < @power.size, @power[id] != :dead
+  claim @switched_only(old self, id)
+  claim @power[id] == :restarting(@slot) and @network.sensors[id].held.phase == :beacon
+
+  @power[id] = :restarting(@slot)
+  @network.update(id)
+  @pacers[id] = Pacer()
+  observe(id, :updated(@network.sensors[id].abstains_from()))
+}
+
+fn Simulation.wake_after_downtime(edit self, id: SensorId) {
+  claim @switched_only(old self, id) and identical(@network, old @network)
+  claim @power[id] == match old @power[id] {
+    :restarting(since) if @slot - since >= @scenario.downtime => Power.on
+    else => old @power[id]
   }
 
   if @power[id] is :restarting(since) and @slot - since >= @scenario.downtime { @power[id] = :on }
+}
+
+fn Simulation.reset_by_chance(edit self, id: SensorId, observe: fn(SensorId, Event)) {
+  claim @switched_only(old self, id)
+  claim if old @power[id] != :on {
+    @power[id] == old @power[id] and identical(@network, old @network)
+  }
+
   if @power[id] == :on and @rng.chance(@scenario.reset_chance) {
     @power[id] = :restarting(@slot)
     @network.reset(id)
     @pacers[id] = Pacer.after_reset()
     observe(id, :reset)
   }
+}
+
+// In the same slot, one sensor may have acted, and none has gone down or come back.
+spec fn Simulation.differs_only_at(self, past: Simulation, actor: SensorId) -> Bool {
+  @slot == past.slot
+    and identical(@power, past.power)
+    and @network.differs_only_at(past.network, actor)
 }
 
 fn Simulation.propose(edit self, id: SensorId, observe: fn(SensorId, Event)) {
