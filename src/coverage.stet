@@ -5,7 +5,7 @@ import ./layout { Layout }
 import ./report
 import ./scenario { Scenario }
 import ./splits
-import ./voters { SensorId }
+import ./voters { SensorId, is_majority }
 
 pub type Coverage {
   layout: Layout,
@@ -32,8 +32,6 @@ pub fn Coverage.of(scenario: Scenario) -> Coverage {
   groups.sort_by(group => -group.size)
   Coverage { layout: scenario.field.layout, mean_neighbors: radio.mean_neighbors(), links, groups }
 }
-
-fn is_majority(count: Int, members: Size) -> Bool { 2 * count > members }
 
 fn Coverage.has_majority(self) -> Bool {
   @groups.first() is some(largest) and is_majority(largest.size, @layout.members())

@@ -1,5 +1,5 @@
 // What goes over the air, and how two packets compare and merge.
-import ./voters { SensorId, Voters }
+import ./voters { SensorId, Voters, least_majority }
 
 pub type Channel = Size
 
@@ -52,7 +52,7 @@ pub fn Packet.is_certificate(self) -> Bool { @phase == :accept and @voters.is_ma
 
 // How many of the bits that a majority needs are here. Any more are merged, but aren't worth the
 // airtime that the next phase could use.
-pub fn Packet.evidence(self) -> Size { min(@voters.count, @voters.members / 2 + 1) }
+pub fn Packet.evidence(self) -> Size { min(@voters.count, least_majority(@voters.members)) }
 
 pub fn Packet.is_compatible(self, other: Packet) -> Bool {
   @change == other.change and @ballot == other.ballot and @phase == other.phase

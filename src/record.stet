@@ -2,7 +2,7 @@
 import ./packet { Ballot, Channel, Packet }
 import ./scenario { Scenario }
 import ./simulation { Event, Simulation }
-import ./voters { SensorId }
+import ./voters { SensorId, is_majority }
 
 pub data Record {
   changes: List<Progress>,
@@ -27,6 +27,11 @@ pub data Progress {
 
 pub data Milestone { slot: Size, sensor: SensorId, step: Step, ballot: Ballot, channel: Channel }
 pub type Step = proposed | opened_acceptance | decided(bits: Size)
+
+// Nobody has decided the change, and the living that don't abstain from it are no majority.
+pub fn Progress.is_stalled(self, living: Size, members: Size) -> Bool {
+  @decisions.is_empty() and not is_majority(living - @abstaining.size, members)
+}
 
 pub fn Record.of(scenario: Scenario) -> Record {
   var simulation = Simulation(scenario)

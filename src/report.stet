@@ -3,7 +3,7 @@ import ./layout { Layout }
 import ./maps
 import ./record { Milestone, Progress, Record }
 import ./scenario { Scenario }
-import ./voters { SensorId }
+import ./voters { SensorId, least_majority }
 
 const most_listed = 10
 
@@ -30,7 +30,7 @@ pub fn introduction(layout: Layout, mean_neighbors: F64) -> Text {
 
   "{layout.members().with_noun("sensor", "sensors")} {location}, "
     + "with {mean_neighbors.to_fixed(1)} neighbors on average. "
-    + "A majority is {(layout.members() / 2 + 1).with_commas()}."
+    + "A majority is {least_majority(layout.members()).with_commas()}."
 }
 
 // The first decision can speak for the rest, since Network is proved to keep them the same.
@@ -68,8 +68,7 @@ fn abstentions(record: Record, layout: Layout) -> Text {
   var lines = ""
   for change, progress in record.changes {
     if progress.abstaining.is_empty() { continue }
-    others = record.living - progress.abstaining.size
-    is_stalled = progress.decisions.is_empty() and 2 * others <= layout.members()
+    is_stalled = progress.is_stalled(record.living, layout.members())
     remark = if is_stalled { " The other living sensors are no majority." } else { "" }
     lines.add("Abstaining from change {change}: {listing(progress.abstaining, layout)}.{remark}\n")
   }

@@ -97,19 +97,23 @@ pub fn Simulation.new(scenario: Scenario) -> Simulation {
   }
 }
 
-// Every sensor that isn't dead has decided every change.
+fn Simulation.has_decided_all(self, sensor: Sensor) -> Bool {
+  sensor.change() == @scenario.contests.size
+}
+
+fn Simulation.is_waiting(self, sensor: Sensor) -> Bool {
+  not @has_decided_all(sensor) and @power[sensor.id] != :dead
+}
+
+// Some sensor is living, and each one that is has decided every change.
 pub fn Simulation.is_settled(self) -> Bool {
-  changes = @scenario.contests.size
-  @network.sensors.any(sensor => sensor.change() == changes)
-    and @network.sensors.all(sensor => sensor.change() == changes or @power[sensor.id] == :dead)
+  @network.sensors.any(sensor => @has_decided_all(sensor))
+    and not @network.sensors.any(sensor => @is_waiting(sensor))
 }
 
 // The sensors that aren't dead and haven't decided every change, in order.
 pub fn Simulation.waiting(self) -> List<SensorId> {
-  @network.sensors.filter_map(sensor => {
-    is_done = sensor.change() == @scenario.contests.size
-    if is_done or @power[sensor.id] == :dead { none } else { sensor.id }
-  })
+  @network.sensors.filter_map(sensor => if @is_waiting(sensor) { sensor.id } else { none })
 }
 
 // The sensors that aren't dead, including any that are down.

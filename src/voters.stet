@@ -1,7 +1,12 @@
-// The bitmap that a packet carries, with one bit for each member of the network.
+// What a majority is, and the bitmap that a packet carries, with one bit for each member.
 import bitset { BitSet }
 
 pub type SensorId = Size
+
+// The fewest that are more than half of the full membership.
+pub fn least_majority(members: Size) -> Size { members / 2 + 1 }
+
+pub fn is_majority(count: Int, members: Size) -> Bool { count >= least_majority(members) }
 
 pub type Voters {
   pub readonly members: Size,  // The full membership, including sensors that are dead or unheard.
@@ -55,7 +60,7 @@ pub fn Voters.add_all(edit self, other: Voters) {
 pub fn Voters.is_majority(self) -> Bool {
   claim result == (2 * range_list(0, @members).count(id => @has(id)) > @members)
 
-  @count > @members / 2
+  is_majority(@count, @members)
 }
 
 pub proof fn majorities_overlap(a: Voters, b: Voters) {
