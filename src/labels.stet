@@ -67,9 +67,9 @@ pub Label is Shown {
 pub Label is FromText {
   misfit = "must be a sensor's name, or its number from 0"
 
-  fn read(text: Str) -> Label? {
-    if is_name(text) { :name(text) } else { :number(try Size.of(try text.to_int())) }
-  }
+  // A label that stands alone, as after --dead, may have a sign. One in a CHANGE or an --update
+  // may not, so `--dead +4` is taken and `+4:15` is refused.
+  fn read(text: Str) -> Label? { parse_label(text, parse_signed) }
 }
 
 pub Proposals is Shown {
@@ -85,9 +85,9 @@ pub Proposals is FromText {
     var channels = Map<Label, Channel>()
     for part in text.split(',') {
       (before, after) = part.cut(':')
-      label = try parse_label(before)
+      label = try parse_label(before, parse_unsigned)
       if channels.has(label) { return none }
-      channels[label] = try parse_number(try after)
+      channels[label] = try parse_unsigned(try after)
     }
 
     Proposals { channels }
@@ -103,12 +103,17 @@ pub Visit is FromText {
 
   fn read(text: Str) -> Visit? {
     (before, after) = text.cut('@')
-    Visit { label: try parse_label(before), slot: try Positive.of(try (try after).to_u64()) }
+    Visit {
+      label: try parse_label(before, parse_unsigned),
+      slot: try Positive.of(try (try after).to_u64()),
+    }
   }
 }
 
-fn parse_label(text: Str) -> Label? {
+fn parse_label(text: Str, parse_number: fn(Str) -> Size?) -> Label? {
   if is_name(text) { :name(text) } else { :number(try parse_number(text)) }
 }
 
-fn parse_number(digits: Str) -> Size? { Size.of(try digits.to_u64()) }
+fn parse_unsigned(text: Str) -> Size? { Size.of(try text.to_u64()) }
+
+fn parse_signed(text: Str) -> Size? { Size.of(try text.to_int()) }

@@ -26,6 +26,12 @@ test "a label alone is a name or any integer from 0" {
   expect Label.read(each("", "-1", "1a", "a b", "1.0")) is none
 }
 
+test "only a label that stands alone may have a sign" {
+  (signed, id) = each(("+4", 4), ("-0", 0))
+  expect Label.read(signed) == :number(id)
+  expect Proposals.read("{signed}:15") is none and Visit.read("{signed}@15") is none
+}
+
 test "an update is a sensor and a slot of 1 or more" {
   expect Visit.read("cam-1@40") == Visit { label: :name("cam-1"), slot: 40 }
   expect Visit.read("0@9223372036854775807") == Visit { label: :number(0), slot: Int.max_value() }

@@ -9,6 +9,12 @@ import ./scenario { Chance, Contest, Scenario }
 import ./site { Site }
 import ./voters { SensorId }
 
+// A grid's defaults. They can't go on the fields below, since a site has to tell whether those were
+// given. So the fields' comments, which are the help, repeat them.
+const default_columns = 12
+const default_rows = 8
+const default_range = 1.6
+
 // Simulates wildlife sensors that choose a radio channel by running Paxos inside merged floods.
 //
 // Each CHANGE lists the proposals that compete for it, as SENSOR:CHANNEL. So `0:15,95:20 40:26` is
@@ -58,23 +64,20 @@ pub fn Options.scenario(self) -> Scenario {
   layout = if @site is some(file) {
     Layout.site(read_site(file.path()))
   } else {
-    grid(@columns else 12, @rows else 8)
+    grid(@columns else default_columns, @rows else default_rows)
   }
 
-  (contests, dead) = (
-    @changes.map(change => change.contest(layout)),
-    @dead.map(label => label.sensor(layout)),
-  ) catch mismatch {
-    fail cli.invalid("floods", "{mismatch}")
-  }
+  @scenario_in(layout) catch mismatch { fail cli.invalid("floods", "{mismatch}") }
+}
 
+// Fails with the first Mismatch between the layout and the sensors that the options name.
+fn Options.scenario_in(self, take layout: Layout) -> Scenario {
+  contests = @changes.map(change => change.contest(layout))
+  dead = @dead.map(label => label.sensor(layout))
   dead_set = Set.of(dead)
-  updates = @updates.map(visit => visit.update(layout, dead_set)) catch mismatch {
-    fail cli.invalid("floods", "{mismatch}")
-  }
-
+  updates = @updates.map(visit => visit.update(layout, dead_set))
   Scenario {
-    field: Field { layout, range: @range else 1.6, fading: @fading, capture: @capture },
+    field: Field { layout, range: @range else default_range, fading: @fading, capture: @capture },
     contests: if contests.is_empty() { [first_and_last(layout.members())] } else { contests },
     dead,
     updates: Set.of(updates),

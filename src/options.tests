@@ -1,7 +1,9 @@
-import system { FakeDisk, FakeEnv }
+import system { FakeEnv }
+import server/scenarios { run_command }
+import ./main { with_tool }
 import ./samples { contest, updates_of }
 
-with Fs, Disk, FileInfo, FileControl = FakeDisk.new()
+with scenarios
 
 fn options_of(line: Str) -> Options {
   arguments: List<Text> = line.words().map(word => Text(word))
@@ -40,6 +42,15 @@ test "with no options, links fade and sensors reset" {
     max_slots: 10_000,
     seed: 1,
   }
+}
+
+test "the help gives the grid's real defaults" {
+  with_tool(() => {
+    help = run_command("--help").stdout
+    expect help.contains("sensors in each row ({default_columns} by default)")
+    expect help.contains("rows of sensors ({default_rows} by default)")
+    expect help.contains("in grid steps ({default_range} by default)")
+  })
 }
 
 test "a lone sensor isn't its own rival" {
