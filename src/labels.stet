@@ -1,5 +1,6 @@
 // Sensors as the command line gives them, before it's known which sensors there are.
-import ./layout { Layout, Positive }
+import ./layout { Layout }
+import ./numbers { Positive }
 import ./packet { Channel }
 import ./scenario { Contest, Update }
 import ./site { is_name }
@@ -11,7 +12,7 @@ pub type Label = number(SensorId) | name(Text)
 pub type Proposals { channels: Map<Label, Channel> }
 
 // One --update.
-pub type Visit { label: Label, slot: Positive }
+pub type PlannedUpdate { label: Label, slot: Positive }
 
 pub type Mismatch =
   | no_such_number(SensorId, last: Int)
@@ -49,7 +50,7 @@ pub fn Proposals.contest(self, layout: Layout) -> Contest {
   Contest { rivals }
 }
 
-pub fn Visit.update(self, layout: Layout, dead: Set<SensorId>) -> Update {
+pub fn PlannedUpdate.update(self, layout: Layout, dead: Set<SensorId>) -> Update {
   sensor = @label.sensor(layout)
   if dead.has(sensor) { fail Mismatch.updated_but_dead(layout.name(sensor)) }
   Update { sensor, slot: @slot }
@@ -94,16 +95,16 @@ pub Proposals is FromText {
   }
 }
 
-pub Visit is Shown {
+pub PlannedUpdate is Shown {
   fn text(self) -> Text { "{@label}@{@slot}" }
 }
 
-pub Visit is FromText {
+pub PlannedUpdate is FromText {
   misfit = "must be SENSOR@SLOT, with a slot of 1 or more, as in 7@40"
 
-  fn read(text: Str) -> Visit? {
+  fn read(text: Str) -> PlannedUpdate? {
     (before, after) = text.cut('@')
-    Visit {
+    PlannedUpdate {
       label: try parse_label(before, parse_unsigned),
       slot: try Positive.of(try (try after).to_u64()),
     }

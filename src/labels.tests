@@ -29,12 +29,13 @@ test "a label alone is a name or any integer from 0" {
 test "only a label that stands alone may have a sign" {
   (signed, id) = each(("+4", 4), ("-0", 0))
   expect Label.read(signed) == :number(id)
-  expect Proposals.read("{signed}:15") is none and Visit.read("{signed}@15") is none
+  expect Proposals.read("{signed}:15") is none and PlannedUpdate.read("{signed}@15") is none
 }
 
 test "an update is a sensor and a slot of 1 or more" {
-  expect Visit.read("cam-1@40") == Visit { label: :name("cam-1"), slot: 40 }
-  expect Visit.read("0@9223372036854775807") == Visit { label: :number(0), slot: Int.max_value() }
+  expect PlannedUpdate.read("cam-1@40") == PlannedUpdate { label: :name("cam-1"), slot: 40 }
+  expect PlannedUpdate.read("0@9223372036854775807")
+    == PlannedUpdate { label: :number(0), slot: Int.max_value() }
   malformed = each(
     "",
     "5",
@@ -48,5 +49,5 @@ test "an update is a sensor and a slot of 1 or more" {
     "5:1",
     "5@9223372036854775808",
   )
-  expect Visit.read(malformed) is none
+  expect PlannedUpdate.read(malformed) is none
 }

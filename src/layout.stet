@@ -1,10 +1,9 @@
 // Which sensors a field has, and where they stand.
 import random { Rng }
+import ./numbers { Positive }
 import ./places { Place }
 import ./site { Site }
 import ./voters { SensorId }
-
-pub type Positive = Int where it >= 1
 
 pub type Layout =
   | grid(columns: Positive, rows: Positive)  // Numbered row by row. Distances are in grid steps.

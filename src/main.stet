@@ -9,8 +9,8 @@ import ./options { Options }
 import ./record { Record }
 import ./report
 import ./scenario { Scenario }
-import ./slot_log
 import ./survey { Survey }
+import ./trace
 
 fn main() -> u8 {
   options = cli.read<Options>("floods") catch e { return cli.report(e) }
@@ -26,7 +26,7 @@ fn show(scenario: Scenario, options: Options) -> Bool {
     return coverage.is_whole()
   }
 
-  if options.trace { return slot_log.run(scenario, line => Console.print(line)) }
+  if options.trace { return trace.run(scenario, line => Console.print(line)) }
   if options.runs is some(runs) {
     survey = Survey.of(scenario, runs)
     Console.print(survey.describe())

@@ -57,7 +57,7 @@ test "a report, a trace and a survey are each of the scenario that was asked for
   story = report.describe(scenario, Record.of(scenario), map_count: 2)
   summary = Survey.of(scenario, 3).describe()
   var log = ""
-  _ = slot_log.run(scenario, line => log.add("{line}\n"))
+  _ = trace.run(scenario, line => log.add("{line}\n"))
   with_tool(() => {
     expect run_command("{stormy_arguments} --maps 2").stdout == "{story}\n"
     expect run_command("{stormy_arguments} --trace").stdout == log

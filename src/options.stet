@@ -1,8 +1,9 @@
 // The command line, and the scenario that it describes.
 import cli
 import io
-import ./labels { Label, Proposals, Visit }
-import ./layout { Layout, Positive }
+import ./labels { Label, PlannedUpdate, Proposals }
+import ./layout { Layout }
+import ./numbers { Positive }
 import ./packet { Channel }
 import ./radio { Decibels, Distance, Field }
 import ./scenario { Chance, Contest, Scenario }
@@ -30,18 +31,18 @@ pub data Options {
   rows: Positive?,     // rows of sensors (8 by default)
   // how far a signal carries: in grid steps (1.6 by default), or meters at a site
   range: Distance?,
-  fading: Decibels = 4.0,    // how much a link's strength wanders
-  capture: Decibels = 3.0,   // the margin by which a signal survives a collision
-  resets: Chance = 0.001,    // each sensor's chance of a reset in each slot
-  downtime: Positive = 10,   // how long a reset or an update takes
-  dead: List<Label>,         // a member that never runs
-  updates: List<Visit>,      // new firmware for a sensor, which wipes all but its decisions
-  slots: Positive = 10_000,  // give up after this many slots
-  seed: Int = 1,             // the same seed gives the same run
-  maps: Size = 6,            // how many maps to draw of each change
-  trace: Bool,               // print every packet, collision, reset and update instead
-  runs: Positive?,           // sum up this many runs instead, with seeds that count up
-  coverage: Bool,            // show who is cut off instead, and whose loss would cut others off
+  fading: Decibels = 4.0,        // how much a link's strength wanders
+  capture: Decibels = 3.0,       // the margin by which a signal survives a collision
+  resets: Chance = 0.001,        // each sensor's chance of a reset in each slot
+  downtime: Positive = 10,       // how long a reset or an update takes
+  dead: List<Label>,             // a member that never runs
+  updates: List<PlannedUpdate>,  // new firmware for a sensor, which wipes all but its decisions
+  slots: Positive = 10_000,      // give up after this many slots
+  seed: Int = 1,                 // the same seed gives the same run
+  maps: Size = 6,                // how many maps to draw of each change
+  trace: Bool,                   // print every packet, collision, reset and update instead
+  runs: Positive?,               // sum up this many runs instead, with seeds that count up
+  coverage: Bool,                // show who is cut off instead, and whose loss would cut others off
 }
   where runs is none or not trace, "--trace shows one run, so it can't go with --runs",
     not coverage or (runs is none and not trace), "--coverage can't go with --trace or --runs",
@@ -75,7 +76,7 @@ fn Options.scenario_in(self, take layout: Layout) -> Scenario {
   contests = @changes.map(change => change.contest(layout))
   dead = @dead.map(label => label.sensor(layout))
   dead_set = Set.of(dead)
-  updates = @updates.map(visit => visit.update(layout, dead_set))
+  updates = @updates.map(planned => planned.update(layout, dead_set))
   Scenario {
     field: Field { layout, range: @range else default_range, fading: @fading, capture: @capture },
     contests: if contests.is_empty() { [first_and_last(layout.members())] } else { contests },

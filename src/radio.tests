@@ -1,5 +1,6 @@
 import random
-import ./layout { Positive }
+import ./layout
+import ./numbers { Positive }
 import ./places { Place }
 import ./samples { calm_site }
 

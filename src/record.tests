@@ -1,9 +1,9 @@
 import ./samples { stormy }
-import ./slot_log
+import ./trace
 
 fn trace_of(scenario: Scenario) -> List<Text> {
   var lines = List<Text>()
-  _ = slot_log.run(scenario, line => lines.push(line))
+  _ = trace.run(scenario, line => lines.push(line))
   lines
 }
 

@@ -1,8 +1,8 @@
 import random
-import ./layout { Positive }
+import ./numbers { Positive }
 import ./record { Step }
 import ./samples { ballot, calm, calm_site, contest, stormy, updates_of }
-import ./slot_log
+import ./trace
 
 fn story(scenario: Scenario) -> Text { describe(scenario, Record.of(scenario), map_count: 0) }
 
@@ -140,7 +140,7 @@ type Watched { change: Int = 0, has_voted: Bool = false, abstains: Bool = false 
 // Follows a run's trace, and checks the wording of each update on the way.
 fn watch(scenario: Scenario) -> List<Watched> {
   var sensors = List.filled(scenario.field.members(), Watched {})
-  _ = slot_log.run(scenario, line => {
+  _ = trace.run(scenario, line => {
     words = line.words().list()
     edit sensor = sensors[words[3].to_int() else panic("a grid's sensors are numbered")]
     if words[4] == "proposes" or line.ends_with("who has news") { sensor.has_voted = true }

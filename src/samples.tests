@@ -1,6 +1,6 @@
 // Shorthands that several modules' tests share.
 import random
-import ./layout { Positive }
+import ./numbers { Positive }
 import ./packet { Ballot, Channel, Packet, Phase }
 import ./radio { Distance, Field }
 import ./scenario { Contest, Scenario, Update }

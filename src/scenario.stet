@@ -1,6 +1,6 @@
 // All that decides a run. The same scenario always gives the same run.
 import random
-import ./layout { Positive }
+import ./numbers { Positive }
 import ./packet { Change, Channel }
 import ./radio { Field, Radio }
 import ./voters { SensorId }

@@ -1,4 +1,4 @@
-import ./layout { Positive }
+import ./numbers { Positive }
 import ./packet { Channel }
 import ./radio { Field, Reception }
 import ./samples { calm, contest, stormy, stormy_with_updates, updates_of }

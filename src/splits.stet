@@ -6,8 +6,8 @@ type Visit {
   order: Size,
   earliest_link: Size,  // The lowest `order` that any node of its branch is linked to.
   branch_size: Size = 1,
-  stranded: Size = 0,  // How many of its branch have no way around it.
-  largest_stranded_piece: Size = 0,
+  severed: Size = 0,  // How many of its branch have no way around it.
+  largest_severed_piece: Size = 0,
   links_followed: Size = 0,
 }
 
@@ -33,7 +33,7 @@ pub fn largest_pieces(links: Graph, start: Size) -> Map<Size, Int> {
   }
 
   Map.of_pairs(visits.map((node, visit) => {
-    (node, max(visit.largest_stranded_piece, visits.size - 1 - visit.stranded))
+    (node, max(visit.largest_severed_piece, visits.size - 1 - visit.severed))
   }))
 }
 
@@ -41,7 +41,7 @@ fn Visit.add_branch(edit self, child: Visit) {
   @branch_size += child.branch_size
   @earliest_link = min(@earliest_link, child.earliest_link)
   if child.earliest_link >= @order {
-    @stranded += child.branch_size
-    @largest_stranded_piece = max(@largest_stranded_piece, child.branch_size)
+    @severed += child.branch_size
+    @largest_severed_piece = max(@largest_severed_piece, child.branch_size)
   }
 }

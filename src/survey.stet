@@ -1,7 +1,7 @@
 // Runs one scenario with many seeds, to show how often and how fast it settles.
 import cores
 import unicode
-import ./layout { Positive }
+import ./numbers { Positive }
 import ./record { Record }
 import ./scenario { Scenario }
 

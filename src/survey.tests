@@ -1,5 +1,5 @@
 import ./samples { calm, stormy }
-import ./slot_log
+import ./trace
 
 test "each trial is the run that its seed gives alone" {
   survey = Survey.of(Scenario { ..calm(3, 3), seed: 7 }, 3)
@@ -42,7 +42,7 @@ test "seeds stay within what --seed accepts" {
 test "a trial's figures are those of its run's trace, settled or not" {
   scenario = Scenario { ..stormy(each(1..6)), max_slots: each(20, 5000) }
   var log = ""
-  is_settled = slot_log.run(scenario, line => log.add("{line}\n"))
+  is_settled = trace.run(scenario, line => log.add("{line}\n"))
   expect Trial.of(scenario) == Trial {
     seed: scenario.seed,
     is_settled,

@@ -11,7 +11,7 @@ test "a packet is shown with one bit for each member, from sensor 0" {
   expect contents(Packet.beacon(2, 5)) == "beacon change=2"
 }
 
-test "the log follows a change from its proposal to its last decision" {
+test "a trace follows a change from its proposal to its last decision" {
   var lines = List<Text>()
   expect run(calm(2, 1), line => lines.push(line))
   expect lines[0] == "slot 1: sensor 0 proposes prepare change=0 ballot=1.0 channel=15 voters=10"
@@ -27,7 +27,7 @@ test "each reaction has its own remark" {
   expect action(:heard(4, :sender_ahead), :grid(5, 1)) == "hears 4, who is on a later change"
 }
 
-test "at a site, the log names the sensors, and a ballot keeps its number" {
+test "at a site, a trace names the sensors, and a ballot keeps its number" {
   var lines = List<Text>()
   expect run(calm_site("ford,0,0 hide,3,4", 5.0), line => lines.push(line))
   expect lines[0] == "slot 1: sensor ford proposes prepare change=0 ballot=1.0 channel=15 voters=10"

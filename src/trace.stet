@@ -1,4 +1,4 @@
-// One line for each thing that each sensor does, with every packet's bitmap.
+// The trace: a line for each thing that each sensor does, with every packet's bitmap.
 import ./layout { Layout }
 import ./packet { Packet, no_ballot }
 import ./scenario { Scenario }

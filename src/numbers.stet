@@ -1,0 +1,2 @@
+// Kinds of number that belong to no one subject.
+pub type Positive = Int where it >= 1
