@@ -1,7 +1,7 @@
 // These tests run the real main on a simulated machine. Those of sites, coverage and updates are in
 // main_sites.tests, main_coverage.tests and main_updates.tests.
 import server/scenarios { CommandResult, run_command, write_file }
-import ./samples { stormy }
+import ./samples { stormy, traced }
 
 pub fn with_tool(scene: fn()) { scenarios.run(main, autostart: false, scene) }
 
@@ -56,11 +56,10 @@ test "a report, a trace and a survey are each of the scenario that was asked for
   scenario = stormy(5)
   story = report.describe(scenario, Record.of(scenario), map_count: 2)
   summary = Survey.of(scenario, 3).describe()
-  var log = ""
-  _ = trace.run(scenario, line => log.add("{line}\n"))
+  lines = traced(scenario).lines.join("\n")
   with_tool(() => {
     expect run_command("{stormy_arguments} --maps 2").stdout == "{story}\n"
-    expect run_command("{stormy_arguments} --trace").stdout == log
+    expect run_command("{stormy_arguments} --trace").stdout == "{lines}\n"
     expect run_command("{stormy_arguments} --runs 3").stdout == "{summary}\n"
   })
 }

@@ -212,8 +212,8 @@ test "a ballot that's started after an update isn't written like the forgotten o
     story = run_command(arguments).stdout
     expect story.contains("slot    1  sensor 4 starts ballot 1.4 for")
     expect story.contains("slot   89  sensor 4 starts ballot 1.4u1 for")
-    traced = run_command("{arguments} --trace").stdout
-    expect traced.contains("slot 89: sensor 4 proposes prepare change=0 ballot=1.4u1 channel=20")
+    output = run_command("{arguments} --trace").stdout
+    expect output.contains("slot 89: sensor 4 proposes prepare change=0 ballot=1.4u1 channel=20")
   })
 }
 

@@ -1,16 +1,9 @@
-import ./samples { stormy }
-import ./trace
-
-fn trace_of(scenario: Scenario) -> List<Text> {
-  var lines = List<Text>()
-  _ = trace.run(scenario, line => lines.push(line))
-  lines
-}
+import ./samples { stormy, traced }
 
 test "the totals are those of the run's trace" {
   scenario = stormy(each(1..6))
   record = Record.of(scenario)
-  lines = trace_of(scenario)
+  lines = traced(scenario).lines
   expect record.sent == lines.count(line => line.contains(" sends "))
   expect record.heard == lines.count(line => line.contains(", who "))
   expect record.collisions == lines.count(line => line.ends_with(" hears a collision"))
@@ -42,7 +35,7 @@ test "each change's milestones are those of the run's trace" {
   record = Record.of(scenario)
   expect record.changes.size == 2
   for change, progress in record.changes {
-    lines = trace_of(scenario).filter(line => line.contains(" change={change} "))
+    lines = traced(scenario).lines.filter(line => line.contains(" change={change} "))
     openings = lines.filter(line => line.contains(" proposes ") or line.contains(" offers "))
     expect_traced(progress.openings, change, openings)
     expect_traced(progress.decisions, change, lines.filter(line => line.contains(" decides ")))

@@ -5,6 +5,7 @@ import ./packet { Ballot, Channel, Packet, Phase }
 import ./radio { Distance, Field }
 import ./scenario { Contest, Scenario, Update }
 import ./site { Site }
+import ./trace
 import ./voters { SensorId, Voters }
 
 pub fn ballot(round: Size, proposer: SensorId) -> Ballot { Ballot { round, proposer } }
@@ -66,4 +67,13 @@ pub fn stormy_with_updates(seed: Int) -> Scenario {
 pub fn calm_site(sensors: Str, range: Distance) -> Scenario {
   site = Site.parse("name,x,y\n{sensors.replace(" ", "\n")}") catch e { panic("{e}") }
   Scenario { ..calm(1, 1), field: Field { layout: :site(site), range, fading: 0.0, capture: 3.0 } }
+}
+
+// A run's whole trace, and whether the field settled.
+pub data Traced { lines: List<Text>, is_settled: Bool }
+
+pub fn traced(scenario: Scenario) -> Traced {
+  var lines = List<Text>()
+  is_settled = trace.run(scenario, line => lines.push(line))
+  Traced { lines, is_settled }
 }

@@ -1,5 +1,4 @@
-import ./samples { calm, stormy }
-import ./trace
+import ./samples { Traced, calm, stormy, traced }
 
 test "each trial is the run that its seed gives alone" {
   survey = Survey.of(Scenario { ..calm(3, 3), seed: 7 }, 3)
@@ -41,16 +40,15 @@ test "seeds stay within what --seed accepts" {
 
 test "a trial's figures are those of its run's trace, settled or not" {
   scenario = Scenario { ..stormy(each(1..6)), max_slots: each(20, 5000) }
-  var log = ""
-  is_settled = trace.run(scenario, line => log.add("{line}\n"))
+  Traced { lines, is_settled } = traced(scenario)
   expect Trial.of(scenario) == Trial {
     seed: scenario.seed,
     is_settled,
     slots: Record.of(scenario).slots,
-    ballots: log.count(" proposes "),
-    sent: log.count(" sends "),
-    collisions: log.count(" hears a collision"),
-    resets: log.count(" resets"),
+    ballots: lines.count(line => line.contains(" proposes ")),
+    sent: lines.count(line => line.contains(" sends ")),
+    collisions: lines.count(line => line.contains(" hears a collision")),
+    resets: lines.count(line => line.contains(" resets")),
   }
 
   expect is_settled == (scenario.max_slots == 5000)

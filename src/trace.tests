@@ -1,6 +1,6 @@
 import ./packet { Ballot }
 import ./radio { Field }
-import ./samples { ballot, calm, calm_site, packet_of, stormy_with_updates }
+import ./samples { Traced, ballot, calm, calm_site, packet_of, stormy_with_updates, traced }
 
 test "a packet is shown with one bit for each member, from sensor 0" {
   packet = packet_of(:prepare, ballot(2, 3), 15, [0, 3])
@@ -12,8 +12,8 @@ test "a packet is shown with one bit for each member, from sensor 0" {
 }
 
 test "a trace follows a change from its proposal to its last decision" {
-  var lines = List<Text>()
-  expect run(calm(2, 1), line => lines.push(line))
+  Traced { lines, is_settled } = traced(calm(2, 1))
+  expect is_settled
   expect lines[0] == "slot 1: sensor 0 proposes prepare change=0 ballot=1.0 channel=15 voters=10"
   expect lines.count(
     line => line.ends_with("decides accept change=0 ballot=1.0 channel=15 voters=11")
@@ -28,8 +28,8 @@ test "each reaction has its own remark" {
 }
 
 test "at a site, a trace names the sensors, and a ballot keeps its number" {
-  var lines = List<Text>()
-  expect run(calm_site("ford,0,0 hide,3,4", 5.0), line => lines.push(line))
+  Traced { lines, is_settled } = traced(calm_site("ford,0,0 hide,3,4", 5.0))
+  expect is_settled
   expect lines[0] == "slot 1: sensor ford proposes prepare change=0 ballot=1.0 channel=15 voters=10"
   expect lines.any(line => line.ends_with(": sensor hide hears ford, who has news"))
 }
@@ -39,9 +39,9 @@ test "no ballot of a change is started twice in a trace, whoever is updated" (se
   scenario = stormy_with_updates(seed)
   field = Field { ..scenario.field, range: each(0.5, 1.6) }
   var started = Set<(Text, Text)>()
-  _ = run(Scenario { ..scenario, field }, line => {
+  for line in traced(Scenario { ..scenario, field }).lines {
     if line.words().list() is [_, _, _, _, "proposes", _, change, name, ..] {
       expect started.add((change, name))
     }
-  })
+  }
 }
