@@ -1,8 +1,7 @@
 import random
-import ./layout
 import ./numbers { Positive }
 import ./places { Place }
-import ./samples { calm_site }
+import ./samples { calm_site, mean_product }
 
 fn decoded(strengths: [F64], capture: Decibels = 3.0) -> Reception {
   decode(
@@ -60,23 +59,6 @@ test "a fading link drops out in bursts" {
   }
 
   expect outages > 50 and lost > 4 * outages
-}
-
-test "sensors stand up to a quarter of a step from their grid points, row by row" {
-  var rng = random.new(1)
-  places = Layout.grid(30, 20).places(edit rng)
-  across = List.filled_by(600, id => places[id].x - F64(id % 30))
-  down = List.filled_by(600, id => places[id].y - F64(id / 30))
-  for offsets in [across, down] {
-    expect offsets.all(offset => offset.abs() <= 0.25)
-    expect offsets.any(offset => offset < -0.24) and offsets.any(offset => offset > 0.24)
-  }
-
-  expect mean_product(across, down).abs() < 0.003
-}
-
-fn mean_product(xs: [F64], ys: [F64]) -> F64 {
-  List.filled_by(xs.size, at => xs[at] * ys[at]).sum() / F64(xs.size)
 }
 
 // Each bound is several standard errors wide, for the 12,000 links or so of this field.

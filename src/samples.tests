@@ -77,3 +77,7 @@ pub fn traced(scenario: Scenario) -> Traced {
   is_settled = trace.run(scenario, line => lines.push(line))
   Traced { lines, is_settled }
 }
+
+pub fn mean_product(xs: [F64], ys: [F64]) -> F64 {
+  List.filled_by(xs.size, at => xs[at] * ys[at]).sum() / F64(xs.size)
+}

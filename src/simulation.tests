@@ -242,7 +242,8 @@ fn Twin.follow(edit self, event: Event, scenario: Scenario, on_air: Map<SensorId
 // Runs the scenario to its end, checking each slot's events against the twins.
 fn finish_with_twins(scenario: Scenario) -> Simulation {
   var simulation = Simulation(scenario)
-  var twins = List.filled_by(12, id => Twin { sensor: Sensor(id, 12), pacer: Pacer() })
+  members = scenario.field.members()
+  var twins = List.filled_by(members, id => Twin { sensor: Sensor(id, members), pacer: Pacer() })
   while not simulation.is_over() {
     slot = simulation.slot + 1
     var on_air = Map<SensorId, Packet>()
@@ -266,6 +267,10 @@ fn finish_with_twins(scenario: Scenario) -> Simulation {
 
 test "the events tell all that happens to each sensor and its pacer" {
   expect finish_with_twins(stormy(each(1..6))).is_settled()
+}
+
+test "the events tell all that happens in a field of any size" {
+  expect finish_with_twins(calm(each(1, 5), each(1, 3))).is_settled()
 }
 
 test "the events tell all that happens in a run with updates" {
