@@ -18,6 +18,8 @@ fn Simulation.channels(self) -> List<List<Channel>> {
   @network.sensors.map(sensor => sensor.decisions.map(decision => decision.channel))
 }
 
+// Settling
+
 test "a field of any shape decides a lone proposal" {
   simulation = finish(calm(each(1, 2, 9), each(1, 2, 9)))
   expect simulation.is_settled()
@@ -57,6 +59,13 @@ test "a field with nobody alive hasn't settled" {
   expect not finish(Scenario { ..calm(2, 1), dead: [0, 1] }).is_settled()
 }
 
+test "a change whose proposers are all dead holds up the changes after it" {
+  contests = [contest([(0, 11)]), contest([(4, 12)]), contest([(0, 13)])]
+  stuck = finish(Scenario { ..calm(5, 1), contests, dead: [4] })
+  expect not stuck.is_settled()
+  expect stuck.channels() == [[11], [11], [11], [11], []]
+}
+
 test "a sensor that sleeps through several changes catches up" {
   contests = List.filled_by(6, change => contest([(0, change), (7, change), (15, change)]))
   var simulation =
@@ -72,6 +81,8 @@ test "a sensor that sleeps through several changes catches up" {
   expect simulation.channels().all(channels => channels == [0, 1, 2, 3, 4, 5])
 }
 
+// What happens in a slot
+
 test "in a slot, a sensor sends or receives one packet at most, and none while it's down" {
   var simulation = Simulation(Scenario { ..calm(4, 4), reset_chance: 0.02, seed: each(1..20) })
   var free_from = List.filled(16, 0)
@@ -84,80 +95,6 @@ test "in a slot, a sensor sends or receives one packet at most, and none while i
       }
     })
   }
-}
-
-test "a proposer that resets before its patience can run out still gets a decision" {
-  expect finish(Scenario { ..calm(3, 1), reset_chance: 0.1, seed: each(1..20) }).is_settled()
-}
-
-test "a rival takes over when the leading proposer goes down for good" {
-  var simulation = Simulation(Scenario { ..calm(5, 5), contests: [contest([(0, 15), (24, 20)])] })
-  while simulation.network.sensors[23].promised().proposer != 24 {
-    simulation.step((_, _) => {})
-  }
-
-  simulation.power[24] = :dead
-  while not simulation.is_over() {
-    simulation.step((_, _) => {})
-  }
-
-  expect simulation.is_settled() and simulation.channels()[0] == [15]
-  expect simulation.network.sensors[0].decisions[0].ballot.round == 2
-}
-
-test "a reset loses the merged bits and the pacer, and nothing that's in flash" {
-  var simulation = Simulation(stormy(each(1..6))), lost_bits = 0, lost_pacers = 0
-  while not simulation.is_over() {
-    before = copy simulation
-    simulation.step((_, _) => {})
-    for id, sensor in simulation.network.sensors {
-      if simulation.power[id] is not :restarting(_) { continue }
-      was = before.network.sensors[id]
-      expect sensor.held == was.last_vote and simulation.pacers[id] == Pacer.after_reset()
-      expect sensor.last_vote == was.last_vote and sensor.decisions == was.decisions
-      expect sensor.accepted_in == was.accepted_in
-      expect sensor.accepted_channel == was.accepted_channel
-      if was.held.voters.count > sensor.held.voters.count { lost_bits += 1 }
-      if before.pacers[id] != Pacer.after_reset() and before.pacers[id] != Pacer() {
-        lost_pacers += 1
-      }
-    }
-  }
-
-  expect lost_bits > 0 and lost_pacers > 0
-}
-
-test "a reset takes exactly the downtime" {
-  downtime = each(1, 2, 25)
-  var simulation = Simulation(Scenario { ..calm(1, 1), reset_chance: 1.0, downtime })
-  var proposed_in = List<Int>()
-  for slot in 1..40 {
-    simulation.step((_, event) => if event is :proposed(_) { proposed_in.push(slot) })
-    simulation.scenario.reset_chance = 0.0
-  }
-
-  expect proposed_in == [1 + downtime]
-}
-
-test "each running sensor resets at the given rate, and a dead one never does" {
-  (reset_chance, least, most) = each((0.0, 0, 0), (0.05, 160, 240), (1.0, 4000, 4000))
-  var simulation = Simulation(Scenario { ..calm(3, 1), dead: [1], reset_chance, downtime: 1 })
-  var resets = [0, 0, 0]
-  for _ in 0..4000 {
-    simulation.step((id, event) => if event is :reset { resets[id] += 1 })
-  }
-
-  expect least <= resets[0] <= most and resets[1] == 0 and least <= resets[2] <= most
-}
-
-test "the seed decides the resets, as well as the radio" {
-  powers = [1, 2].map(seed => {
-    var simulation = Simulation(Scenario { ..calm(8, 8), reset_chance: 0.5, seed })
-    simulation.step((_, _) => {})
-    simulation.power
-  })
-
-  expect powers[0] != powers[1]
 }
 
 test "in each slot the links fade on, and running sensors get just what the radio gives them" {
@@ -277,27 +214,64 @@ test "the events tell all that happens in a run with updates" {
   _ = finish_with_twins(stormy_with_updates(each(1..6)))
 }
 
-test "a proposer starts as soon as it has decided the change before, even through a reset" {
-  scenario = stormy(each(1..6))
-  var simulation = Simulation(scenario)
+// Resets
+
+test "a reset loses the merged bits and the pacer, and nothing that's in flash" {
+  var simulation = Simulation(stormy(each(1..6))), lost_bits = 0, lost_pacers = 0
   while not simulation.is_over() {
-    before = copy simulation.network.sensors
-    var proposers = List<SensorId>()
-    simulation.step((id, event) => if event is :proposed(_) { proposers.push(id) })
-    for id, sensor in before {
-      if sensor.held.phase == :beacon and simulation.power[id] == :on {
-        expect proposers.has(id) == (scenario.wish(id, sensor.change()) is not none)
+    before = copy simulation
+    simulation.step((_, _) => {})
+    for id, sensor in simulation.network.sensors {
+      if simulation.power[id] is not :restarting(_) { continue }
+      was = before.network.sensors[id]
+      expect sensor.held == was.last_vote and simulation.pacers[id] == Pacer.after_reset()
+      expect sensor.last_vote == was.last_vote and sensor.decisions == was.decisions
+      expect sensor.accepted_in == was.accepted_in
+      expect sensor.accepted_channel == was.accepted_channel
+      if was.held.voters.count > sensor.held.voters.count { lost_bits += 1 }
+      if before.pacers[id] != Pacer.after_reset() and before.pacers[id] != Pacer() {
+        lost_pacers += 1
       }
     }
   }
+
+  expect lost_bits > 0 and lost_pacers > 0
 }
 
-test "a change whose proposers are all dead holds up the changes after it" {
-  contests = [contest([(0, 11)]), contest([(4, 12)]), contest([(0, 13)])]
-  stuck = finish(Scenario { ..calm(5, 1), contests, dead: [4] })
-  expect not stuck.is_settled()
-  expect stuck.channels() == [[11], [11], [11], [11], []]
+test "a reset takes exactly the downtime" {
+  downtime = each(1, 2, 25)
+  var simulation = Simulation(Scenario { ..calm(1, 1), reset_chance: 1.0, downtime })
+  var proposed_in = List<Int>()
+  for slot in 1..40 {
+    simulation.step((_, event) => if event is :proposed(_) { proposed_in.push(slot) })
+    simulation.scenario.reset_chance = 0.0
+  }
+
+  expect proposed_in == [1 + downtime]
 }
+
+test "each running sensor resets at the given rate, and a dead one never does" {
+  (reset_chance, least, most) = each((0.0, 0, 0), (0.05, 160, 240), (1.0, 4000, 4000))
+  var simulation = Simulation(Scenario { ..calm(3, 1), dead: [1], reset_chance, downtime: 1 })
+  var resets = [0, 0, 0]
+  for _ in 0..4000 {
+    simulation.step((id, event) => if event is :reset { resets[id] += 1 })
+  }
+
+  expect least <= resets[0] <= most and resets[1] == 0 and least <= resets[2] <= most
+}
+
+test "the seed decides the resets, as well as the radio" {
+  powers = [1, 2].map(seed => {
+    var simulation = Simulation(Scenario { ..calm(8, 8), reset_chance: 0.5, seed })
+    simulation.step((_, _) => {})
+    simulation.power
+  })
+
+  expect powers[0] != powers[1]
+}
+
+// Updates
 
 test "an update comes in its slot, keeps the decisions, and stops the sensor for the downtime" {
   scenario = stormy_with_updates(each(1..20))
@@ -361,6 +335,42 @@ test "rivals settle every change, however often a minority is updated" (seed: u3
 test "a change stalls if most sensors lose their votes on it" {
   simulation = finish(Scenario { ..calm(3, 1), updates: updates_of([(0, 3), (1, 3)]) })
   expect simulation.slot == 5000 and simulation.waiting() == [0, 1, 2]
+}
+
+// Proposing and retrying
+
+test "a proposer starts as soon as it has decided the change before, even through a reset" {
+  scenario = stormy(each(1..6))
+  var simulation = Simulation(scenario)
+  while not simulation.is_over() {
+    before = copy simulation.network.sensors
+    var proposers = List<SensorId>()
+    simulation.step((id, event) => if event is :proposed(_) { proposers.push(id) })
+    for id, sensor in before {
+      if sensor.held.phase == :beacon and simulation.power[id] == :on {
+        expect proposers.has(id) == (scenario.wish(id, sensor.change()) is not none)
+      }
+    }
+  }
+}
+
+test "a rival takes over when the leading proposer goes down for good" {
+  var simulation = Simulation(Scenario { ..calm(5, 5), contests: [contest([(0, 15), (24, 20)])] })
+  while simulation.network.sensors[23].promised().proposer != 24 {
+    simulation.step((_, _) => {})
+  }
+
+  simulation.power[24] = :dead
+  while not simulation.is_over() {
+    simulation.step((_, _) => {})
+  }
+
+  expect simulation.is_settled() and simulation.channels()[0] == [15]
+  expect simulation.network.sensors[0].decisions[0].ballot.round == 2
+}
+
+test "a proposer that resets before its patience can run out still gets a decision" {
+  expect finish(Scenario { ..calm(3, 1), reset_chance: 0.1, seed: each(1..20) }).is_settled()
 }
 
 test "a proposer that's updated in its own ballot listens first, and then starts the next round" {
