@@ -1,26 +1,23 @@
 # Votes Carried by Floods
 
-Wildlife sensors agree on a new radio channel, although each hears only a few neighbors. They run
-Paxos with no routing: a packet holds a ballot, a channel and one bit per voter, and whoever hears it
-merges it with a compatible one or drops it as outranked. `floods` simulates a field of them slot by
-slot, with collisions, fading links and resets, and shows how evidence of a majority spreads.
+`floods` simulates a field of wildlife sensors that have to agree on a new radio channel, although
+each hears only a few neighbors. It shows whether they agree and how long that takes, through
+collisions, fading links and resets, and how evidence of a majority spreads across the field.
 
-## Running it
+Each choice of a channel is a *change*, and the sensors make it by Paxos. A sensor that proposes a
+channel starts a numbered attempt, called a *ballot*. It first needs a *promise* from a majority of
+the sensors to ignore lower ballots. It then offers a channel, and any sensor that sees a majority's
+*acceptances* of that offer *decides* on it. Those are a ballot's two *phases*.
 
-    stet build -o tmp/floods
-    tmp/floods                                    # 96 sensors, with rivals in opposite corners
-    tmp/floods 0:15,50:20,95:25 40:26             # two changes, each a list of SENSOR:CHANNEL
-    tmp/floods --columns 4 --rows 1 --dead 2 --dead 3   # half is not a majority
-    tmp/floods --columns 3 --rows 1 --trace       # every packet, with its bitmap
-    tmp/floods --fading 8 --resets 0.02 --runs 100      # how it goes over 100 seeds
-    tmp/floods --site river.csv --range 500 ford:15,weir:20   # real places, with names
-    tmp/floods --update 95@40 --runs 100          # new firmware for sensor 95, in slot 40
-    tmp/floods --help
+Nothing is routed. In each *slot* of time, a sensor either listens or sends a packet that holds a
+ballot, a channel and one bit for each voter. Whoever hears a packet merges its bits with those that
+it holds, or drops it as outranked.
 
-It exits with 0 if the field *settled*, which means that every living sensor decided every change.
-It exits with 1 if the slots ran out first, and the report then says who is still waiting. It exits
-with 2 for a wrong command line or site. A field of 10,000 sensors takes about 20 seconds and 50 MB.
+## An example
 
+Build the program, and run a field of 24 sensors in which two opposite corners are rivals:
+
+    $ stet build -o tmp/floods
     $ tmp/floods --columns 6 --rows 4
     24 sensors in a field of 6 by 4, with 5.3 neighbors on average. A majority is 13.
 
@@ -49,14 +46,35 @@ with 2 for a wrong command line or site. A field of 10,000 sensors takes about 2
 
     Settled in 73 slots: 334 packets sent, 677 receptions, 211 collisions, 1 reset.
 
+## Reading a report
+
+Sensors are numbered from 0, row by row. A ballot is written as its round and its proposer, so
+`1.23` is sensor 23's ballot in round 1. The higher round wins, and then the higher sensor number,
+which is why channel 20 won above. The timeline has each ballot, and the first and last decisions.
+Each map shows what every sensor held in one slot.
+
+The field has *settled* when every living sensor has decided every change, and the program then
+exits with 0. It exits with 1 if the slots run out first, and the report says who is still waiting.
+It exits with 2 for a wrong command line or site.
+
+## Other runs
+
+Each operand is one change, written as a list of SENSOR:CHANNEL proposals. `tmp/floods --help` lists
+all the options. A field of 10,000 sensors takes about 20 seconds and 50 MB.
+
+    tmp/floods                                          # 96 sensors, with rivals in two corners
+    tmp/floods 0:15,50:20,95:25 40:26                   # two changes, the first with three rivals
+    tmp/floods --columns 4 --rows 1 --dead 2 --dead 3   # half is not a majority
+    tmp/floods --columns 3 --rows 1 --trace             # a trace, which shows every packet
+    tmp/floods --fading 8 --resets 0.02 --runs 100      # a summary of 100 seeds
+
+**Very frequent resets may stall a field,** above all a long, thin one.
+
 ## A real site, and who is cut off
 
-`--site FILE` puts the sensors at their real places, in meters east and north. It needs `--range`,
-in meters too. `--coverage` replaces the run, for a site or a grid. It shows the *groups* of living
-sensors that are joined by chains of links, each at most the range long, and which single deaths
-would hurt. It exits with 0 if one group is a majority and holds every living sensor, and else with 1.
+A site's file gives each sensor's name, and its place in meters east and north. Save this one as
+river.csv:
 
-    $ cat river.csv
     name,x,y
     ford,0,0
     hide,300,400
@@ -65,6 +83,17 @@ would hurt. It exits with 0 if one group is a majority and holds every living se
     pan,1400,100
     weir,1400,450
     kopje,-2000,900
+
+`--site` puts the sensors there in place of a grid. It needs `--range`, which is how many meters a
+signal carries. The command line can then give a sensor by its name or its number:
+
+    tmp/floods --site river.csv --range 500 ford:15,weir:20
+
+That run doesn't settle, and `--coverage` shows why. It replaces the run, for a site or a grid. It
+lists the *groups* of living sensors that are joined by chains of links, each at most the range
+long, and says which single deaths would hurt. It exits with 0 if one group is a majority and holds
+every living sensor, and otherwise with 1.
+
     $ tmp/floods --site river.csv --range 500 --coverage
     7 sensors at the site, with 1.4 neighbors on average. A majority is 4.
     Group of 6, a majority: ford, hide, oak, ridge, pan, weir
@@ -78,17 +107,20 @@ Coverage ignores fading, which in a run can carry a packet up to twice the range
 sensors it takes about a tenth of a second. Time and memory follow the number of pairs within twice
 the range, so 10,000 sensors that are all that close take about 10 seconds and 3 GB.
 
-**Fading can flatter a site.** At the default of 4 dB, two sensors 140 m apart settle with a range of
-100. `--fading 0` shows a site without the long links that fading lends it.
+**Fading can flatter a site.** At the default of 4 dB, two sensors 140 m apart settle with a range
+of 100. `--fading 0` shows a site without the long links that fading lends it.
 
-**A dense crowd can jam itself,** although `--coverage` links it all, since sensors speak no less in a
-crowd. With `--fading 0`, 200 sensors at one place hear little but collisions, and don't settle.
+**A dense crowd can jam itself,** although `--coverage` links it all, since sensors speak no less in
+a crowd. With `--fading 0`, 200 sensors at one place hear little but collisions, and don't settle.
 
 ## Updating firmware during a run
 
-`--update SENSOR@SLOT`, which can be repeated, wipes all but a sensor's decisions at the start of that
-slot, and takes it down for `--downtime` slots. To see how much that slows the field, compare `--runs`
-with and without it.
+`--update SENSOR@SLOT`, which can be repeated, wipes all but a sensor's decisions at the start of
+that slot, and takes it down for `--downtime` slots. To see how much that slows the field, compare
+these:
+
+    tmp/floods --runs 100
+    tmp/floods --runs 100 --update 95@40
 
 A sensor that has forgotten its votes could help a second channel to a majority. So if it had voted
 on a change that it hadn't decided, it *abstains* from that one change. It still passes on packets,
@@ -98,8 +130,8 @@ an update leaves a sensor abstaining, and a report says who still does at the en
 
     Abstaining from change 0: hide, oak, ridge. The other living sensors are no majority.
 
-A ballot is written ROUND.PROPOSER. If its proposer abstains, the count of updates that have wiped its
-votes on that change follows, so `1.4u1` can't be mistaken for the `1.4` that sensor 4 has forgotten.
+If a ballot's proposer abstains, the ballot's name ends with the count of updates that have wiped
+its votes on that change. So `1.4u1` can't be mistaken for the `1.4` that sensor 4 has forgotten.
 
 ## What's proved
 
@@ -159,26 +191,15 @@ arithmetic that aren't proved safe are checked at run time.
 
 | What | How it's tested |
 |-|-|
-| That the field decides, and how fast: retries, taking over from a lost proposer, catching up | Runs in calm and stormy fields, and the pacer's repeats and waits one by one |
-| That a linked field with no dead sensors still decides while only a minority is updated | Stormy runs, and a line whose only proposer or middle sensor is updated in each of 59 slots |
-| That an updated proposer tries again, even if it keeps resetting | Drawn runs, and test/retries.sh has 400 of the default field |
-| That a run without `--update` is as it was | Exact examples from before that option |
-| Path loss, the horizon, collisions and capture | Against a plain model, for every listener |
-| Which sensors are within the range, and within twice it | Against measuring every pair, and against exact arithmetic at drawn sites with decimal places |
-| That equally distant senders are equally strong, and that moving or turning a site changes no link | At the same drawn sites |
-| Reading a site, and finding sensors by name | Examples, and generated numbers |
-| The groups of `--coverage` | Examples, and against who decides in runs with no fading |
-| What `--coverage` says of each loss | Against the groups shown when that sensor is dead too, and against a plain search of every graph of six nodes |
-| Where a grid's sensors stand, how links fade and how often sensors reset | By their statistics |
-| That a slot hands each sensor what the radio gave it, tallies it and paces it | By replaying a run's events on a separate radio, sensors and pacers |
-| The order of ballots, what counts as news, who proposes what and when, how long a reset or an update takes, when a field has settled, and who is still waiting | Examples |
-| That each option reaches the run, and the exit codes | Examples, through the real `main` |
-| The totals, the milestones and a survey's figures | Against the same run's trace |
-| Who is said to abstain, and whether the rest are a majority | Against what each sensor does in the traces of drawn runs |
-| The wording of the report, the trace and the maps | Exact examples, including the run above |
-| The built program | test/run.sh runs 2,500 sensors, and audits the bits in ten traces, five of them with updates |
-| That a field's shape, or many rivals, changes, dead sensors or updates, can't make a slot far slower | test/scaling.sh times 40,000 sensors in each of those ways |
-| That a site of 10,000 starts and gives its coverage within seconds | test/sites.sh times eight shapes |
+| That the field decides, and how fast | Calm and stormy fields are run to the end, with resets and with a minority updated. |
+| That the simulator takes each step when it should | A run's events are replayed on a separate radio and separate sensors. Examples check the waits and the downtime. |
+| Links, fading and collisions | They're compared with a plain model of the radio, and distances with exact arithmetic. What's random is checked by its statistics. |
+| What `--coverage` says | It's compared with who decides when nothing fades, and with the groups that are left when each sensor is dead. |
+| The command line, a site's file and all that's printed | Exact examples run through the real `main`. A report's figures are compared with the same run's trace. |
+| The built program | The scripts in test/ audit the bits in ten traces, and time grids of 40,000 sensors and sites of 10,000. |
+
+`stet prove` checks the proofs, and `stet test --scripts` runs the tests. NOTES.md has the finer
+rules.
 
 ## Where things are in src/
 
@@ -189,4 +210,8 @@ arithmetic that aren't proved safe are checked at run time.
 | Where sensors stand | layout, site, places, and lengths for exact distances |
 | The simulator | scenario, radio, record, and simulation, which has the claims about a run, with downtime and isolation for their proofs |
 | Who is cut off | coverage, splits |
-| The command | main, options, labels, report, maps, chart, slot_log, survey |
+| The command | main, options, labels, report, maps, chart, trace, survey |
+| Shared helpers | numbers, and samples.tests for the tests |
+
+A module's tests are beside it. Those of the whole command are in main.tests, and in
+main_sites.tests, main_coverage.tests and main_updates.tests.
