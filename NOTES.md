@@ -42,7 +42,7 @@ These are the ones that neither SPEC.md nor README.md gives.
 ### Resets and updates
 - A reset keeps only the flash, which has the last vote, the acceptance and the decisions. Flash
   writes never tear. An update keeps each decision's majority of acceptances, and no other packet.
-- A proposer keeps its proposal through either, and either restarts its wait.
+- A proposer keeps its proposal through a reset or an update, and starts its wait again.
 - An update takes the place of any reset in its slot, and isn't counted as one. Its downtime starts
   from that slot, even if the sensor was already down.
 - In `--update`, SLOT is digits, and 1 or more. The same sensor and slot count once, even by name
